@@ -1,0 +1,22 @@
+# Notes
+
+## Open questions
+
+SPEC.md is a short brief, so these were decided here.
+
+- **May a person start a nap that drowns the seal?** The spec forbids it only to the computer. So a
+  person may, but is warned first and has to confirm.
+- **Can the shark catch a seal that is awake?** No. All of the danger is in the naps, and the price
+  of depth is air. A hunt on the climb would let the shark just wait at the surface.
+- **Does the shark see that the seal is asleep?** Yes, and for how long it has slept. Only the turn
+  on which it will wake is secret.
+
+## Rules that must always hold
+
+1. A sleeping seal follows its spiral for exactly the turns it chose. Nothing steers it or wakes it,
+   and only being caught cuts a nap short.
+2. The computer seal never starts a nap that leaves too little air to surface, and never drowns.
+3. The shark, whether the computer or a person, is never told when the seal will wake.
+4. The seal is only ever caught asleep, by a lunge that was within the shark's reach.
+5. The seal wins only by sleeping enough and getting back to the surface.
+6. A line that the game refuses costs no turn and changes nothing.
