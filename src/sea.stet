@@ -1,0 +1,71 @@
+// The water: a ring of columns, the zones of light in it, and the spiral that a sleeper follows.
+
+pub const column_count = 7
+pub const floor_depth = 7
+pub const longest_nap = 5
+
+// The last column is next to the first, so a body that keeps drifting right goes round in circles.
+pub type Column = Int where 0 <= it < column_count
+
+// Depth 0 is the surface.
+pub type Depth = Int where 0 <= it <= floor_depth
+
+pub type NapLength = Int where 1 <= it <= longest_nap
+
+pub data Cell { column: Column, depth: Depth }
+
+// A cell is named by its column's letter and its depth, as in C4.
+pub Cell is Shown {
+  fn text(self) -> Text { "{column_letter(@column)}{@depth}" }
+}
+
+pub fn column_letter(column: Column) -> Char { Char('A' + u8(column)) }
+
+// `reach` is the farthest that the shark can lunge at a cell in the zone.
+pub table Zone | reach: Int {
+  sunlit       | 3
+  twilight     | 2
+  midnight     | 1
+}
+
+pub table zone_at(depth: Depth) -> Zone {
+  0..=3 => :sunlit
+  4..=5 => :twilight
+  else  => :midnight
+}
+
+// The cell that is so many columns to the right and rows down, if that is under water.
+pub fn Cell.shifted(self, right: Int, down: Int) -> Cell? {
+  depth = @depth + down
+  if depth < 1 or depth > floor_depth { return none }
+  Cell { column: (@column + right).floor_mod(column_count), depth }
+}
+
+// Counts columns the short way round the ring.
+pub fn columns_apart(a: Cell, b: Cell) -> Int {
+  gap = (a.column - b.column).abs()
+  min(gap, column_count - gap)
+}
+
+pub fn rows_apart(a: Cell, b: Cell) -> Int { (a.depth - b.depth).abs() }
+
+// Counts the shark's strokes from one cell to the other. It can't swim diagonally.
+pub fn distance(a: Cell, b: Cell) -> Int { columns_apart(a, b) + rows_apart(a, b) }
+
+pub fn is_within_reach(shark: Cell, target: Cell) -> Bool {
+  distance(shark, target) <= zone_at(target.depth).reach
+}
+
+// Where a seal that fell asleep in `start` is after so many turns. It drifts one column to the
+// right on every turn, and sinks one row on every second turn until it meets the sea floor.
+pub fn spiral(start: Cell, turns: NapLength) -> Cell {
+  Cell {
+    column: (start.column + turns) % column_count,
+    depth: min(start.depth + turns / 2, floor_depth),
+  }
+}
+
+pub proof fn deeper_is_never_easier_to_reach(shallow: Depth, deep: Depth) {
+  require shallow <= deep
+  claim zone_at(deep).reach <= zone_at(shallow).reach
+}
