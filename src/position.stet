@@ -1,0 +1,111 @@
+// A position is what both players can see. This module says which moves it allows and what they
+// cost, for the game itself and for the computer's look ahead.
+import ./sea { Cell, Column, NapLength }
+
+pub const full_air = 16
+pub const most_dives = 5
+pub const rest_per_dive = 4
+pub const shallowest_nap = 2
+pub const shark_start_depth = 3
+
+pub type Air = Int where 0 <= it <= full_air
+pub type DiveCount = Int where 1 <= it <= most_dives
+
+pub data Position {
+  dives: DiveCount,
+  dive: Size,  // This counts from 1, and is 0 before the first dive.
+  rest: Size,
+  air: Air,
+  seal: Cell,
+  shark: Cell,
+  has_lunge: Bool,  // The shark has one lunge in each dive, and can't swim once it has used it.
+}
+
+// To tread water, either player swims to the cell that it is in.
+pub type SealMove = swim(Cell) | nap(NapLength) | climb
+pub type SharkMove = swim(Cell) | lunge
+
+pub type Refusal =
+  | too_far_for_seal
+  | too_far_for_shark
+  | not_under_water
+  | not_diving
+  | too_shallow
+  | out_of_breath
+  | seal_is_awake
+  | out_of_reach
+  | shark_is_spent
+
+// Sleep deepens as it goes on. A nap of one turn gives no rest, and is only good as a feint.
+pub table rest_from(length: NapLength) -> Size {
+  1 => 0
+  2 => 1
+  3 => 2
+  4 => 4
+  5 => 6
+}
+
+pub fn Position.before_first_dive(dives: DiveCount) -> Position {
+  seal = Cell { column: sea.column_count / 2, depth: 0 }
+  shark = Cell { column: 0, depth: shark_start_depth }
+  Position { dives, dive: 0, rest: 0, air: full_air, seal, shark, has_lunge: true }
+}
+
+pub fn Position.rest_goal(self) -> Size { @dives * rest_per_dive }
+pub fn Position.is_rested(self) -> Bool { @rest >= @rest_goal() }
+
+// The climb takes one air for each row, so the seal drowns if this is negative.
+pub fn Position.spare_air(self) -> Int { @air - @seal.depth }
+
+pub fn Position.spare_air_after_nap(self, length: NapLength) -> Int {
+  @air - length - sea.spiral(@seal, length).depth
+}
+
+pub fn Position.refuse_seal(self, move: SealMove) -> Refusal? {
+  match move {
+    :swim(to) if to.depth == 0 => :not_under_water
+    :swim(to) if sea.columns_apart(@seal, to) > 1 or sea.rows_apart(@seal, to) > 1 =>
+      :too_far_for_seal
+    :swim(_) if @air == 0 => :out_of_breath
+    :nap(_) if @seal.depth < shallowest_nap => :too_shallow
+    :nap(length) if length > @air => :out_of_breath
+    :climb if @seal.depth == 0 => :not_diving
+    :swim(_) | :nap(_) | :climb => none
+  }
+}
+
+// `target` is the next cell of the seal's spiral, or none if the seal is awake.
+pub fn Position.refuse_shark(self, move: SharkMove, target: Cell?) -> Refusal? {
+  match move {
+    :swim(to) if to == @shark => none
+    _ if not @has_lunge => :shark_is_spent
+    :swim(to) if to.depth == 0 => :not_under_water
+    :swim(to) => if sea.distance(@shark, to) > 1 { :too_far_for_shark } else { none }
+    :lunge => {
+      cell = target else return :seal_is_awake
+      if sea.is_within_reach(@shark, cell) { none } else { :out_of_reach }
+    }
+  }
+}
+
+pub fn Position.next_dive(self, shark_column: Column) -> Position {
+  shark = Cell { column: shark_column, depth: shark_start_depth }
+  Position { ..self, dive: @dive + 1, air: full_air, shark, has_lunge: true }
+}
+
+pub fn Position.after_swim(self, to: Cell) -> Position {
+  Position { ..self, seal: to, air: @air - 1 }
+}
+
+// The seal is still asleep here, and only gets its rest when it wakes.
+pub fn Position.after_drift(self, turns: NapLength) -> Position {
+  Position { ..self, seal: sea.spiral(@seal, turns), air: @air - turns }
+}
+
+pub fn Position.after_nap(self, length: NapLength) -> Position {
+  Position { ..@after_drift(length), rest: @rest + rest_from(length) }
+}
+
+pub fn Position.after_climb(self) -> Position {
+  Position { ..self, seal: Cell { ..@seal, depth: 0 }, air: @spare_air() }
+}
