@@ -180,3 +180,28 @@ fn surfaced(now: Position) -> Scene {
   if now.is_rested() { return Scene { position: now, phase: :over(:rested) } }
   Scene { position: now, phase: if now.dive < now.dives { :breathing } else { :over(:sleepless) } }
 }
+
+// The next two functions exist only to be proved. Together they say that two naps of different
+// lengths look exactly alike, turn after turn, until the shorter one ends.
+
+pub fn naps_begin_alike(game: Game, one: NapLength, other: NapLength) -> Bool {
+  require game.scene.phase is :seal_turn
+  require game.scene.position.refuse_seal(:nap(one)) is none
+  require game.scene.position.refuse_seal(:nap(other)) is none
+
+  claim succeeds and result
+
+  var first = copy game, second = copy game
+  first.move_seal(:nap(one)) == second.move_seal(:nap(other)) and first.scene == second.scene
+}
+
+pub fn naps_go_on_alike(one: Game, other: Game, move: SharkMove) -> Bool {
+  require one.scene == other.scene
+  require one.scene.phase is :asleep(nap) and nap.slept < min(one.nap_length, other.nap_length)
+  require one.scene.position.refuse_shark(move, one.scene.target()) is none
+
+  claim succeeds and result
+
+  var first = copy one, second = copy other
+  first.move_shark(move) == second.move_shark(move) and first.scene == second.scene
+}
