@@ -27,10 +27,10 @@ pub type Event =
 
 pub data Turn { before: Scene, event: Event, after: Scene }
 
-// The cell that the seal drifts into if it sleeps on. There is none after the longest nap there is.
+// The cell that a lunge would strike.
 pub fn Scene.target(self) -> Cell? {
   :asleep(nap) = @phase else return none
-  sea.spiral(nap.start.seal, try NapLength.of(nap.slept + 1))
+  sea.next_in_spiral(nap.start.seal, nap.slept)
 }
 
 pub fn Scene.can_lunge(self) -> Bool { @position.refuse_shark(:lunge, @target()) is none }

@@ -25,6 +25,9 @@ pub data Position {
 pub type SealMove = swim(Cell) | nap(NapLength) | climb
 pub type SharkMove = swim(Cell) | lunge
 
+// The shark's strokes, as columns to the right and rows down.
+pub const shark_strokes = [(0, 0), (0, 1), (-1, 0), (1, 0), (0, -1)]
+
 pub type Refusal =
   | too_far_for_seal
   | too_far_for_shark
@@ -59,6 +62,19 @@ pub fn Position.spare_air(self) -> Int { @air - @seal.depth }
 
 pub fn Position.spare_air_after_nap(self, length: NapLength) -> Int {
   @air - length - sea.spiral(@seal, length).depth
+}
+
+// The longest nap that leaves enough air to surface, or 0 if the seal can't afford any nap here.
+pub fn Position.longest_safe_nap(self) -> Int {
+  claim 0 <= result <= sea.longest_nap
+  claim every length: NapLength {
+    (length <= result) == (@seal.depth >= shallowest_nap and @spare_air_after_nap(length) >= 0)
+  }
+
+  if @seal.depth < shallowest_nap { return 0 }
+  var longest = 0
+  while longest < sea.longest_nap and @spare_air_after_nap(longest + 1) >= 0 { longest += 1 }
+  longest
 }
 
 pub fn Position.refuse_seal(self, move: SealMove) -> Refusal? {

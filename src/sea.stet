@@ -19,6 +19,16 @@ pub Cell is Shown {
   fn text(self) -> Text { "{column_letter(@column)}{@depth}" }
 }
 
+pub const cell_count = column_count * (floor_depth + 1)
+
+pub const underwater_cells: List<Cell> = List.filled_by(column_count * floor_depth, at => Cell {
+  column: at % column_count,
+  depth: 1 + at / column_count,
+})
+
+// Numbers the cells from 0, for tables that hold something for each.
+pub fn Cell.index(self) -> Int { @depth * column_count + @column }
+
 pub fn column_letter(column: Column) -> Char { Char('A' + u8(column)) }
 
 // `reach` is the farthest that the shark can lunge at a cell in the zone.
@@ -63,6 +73,12 @@ pub fn spiral(start: Cell, turns: NapLength) -> Cell {
     column: (start.column + turns) % column_count,
     depth: min(start.depth + turns / 2, floor_depth),
   }
+}
+
+// The cell that a sleeper drifts into if it sleeps on. There is none after the longest nap there
+// is.
+pub fn next_in_spiral(start: Cell, slept: NapLength) -> Cell? {
+  spiral(start, try NapLength.of(slept + 1))
 }
 
 pub proof fn deeper_is_never_easier_to_reach(shallow: Depth, deep: Depth) {
