@@ -104,6 +104,18 @@ pub fn Position.refuse_shark(self, move: SharkMove, target: Cell?) -> Refusal? {
   }
 }
 
+// The cells that the seal can swim to and still surface, deepest first.
+pub fn Position.safe_swims(self) -> List<Cell> {
+  var cells = List<Cell>()
+  for down in [1, 0, -1] {
+    for right in [0, -1, 1] {
+      if @seal.shifted(right, down) is some(to) and to.depth < @air { cells.push(to) }
+    }
+  }
+
+  cells
+}
+
 pub fn Position.next_dive(self, shark_column: Column) -> Position {
   shark = Cell { column: shark_column, depth: shark_start_depth }
   Position { ..self, dive: @dive + 1, air: full_air, shark, has_lunge: true }
