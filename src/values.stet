@@ -10,6 +10,9 @@ import ./sea { Cell }
 // decision, but it keeps a seal that is sure to win from dawdling, and a beaten shark trying.
 const haste = 1e-5
 
+// Values that are this close count as equal, so that rounding doesn't decide between two moves.
+pub const tie = 1e-7
+
 // `chances` is for positions with the seal awake and to move. The sea is a ring, so only the gap
 // between the two columns matters, and the table is filled with the seal in the first column.
 pub type Values { dives: DiveCount, chances: List<F64> }

@@ -1,0 +1,26 @@
+// The computer's seal.
+import random { Rng }
+import ./position { Position, SealMove }
+import ./values { Values, tie }
+
+// The seal either has one best move, or should nap with these odds for each length.
+pub type Strategy = play(SealMove) | nap(List<F64>)
+
+pub fn strategy(values: Values, now: Position) -> Strategy {
+  if now.is_rested() { return :play(:climb) }
+
+  least = values.seal_to_move(now) - tie
+  for (move, chance) in values.plain_moves(now) {
+    if chance >= least { return :play(move) }
+  }
+
+  duel = values.nap_duel(now) else panic("a position's value comes from one of its moves")
+  :nap(duel.length_mix)
+}
+
+pub fn choose(values: Values, now: Position, edit rng: Rng) -> SealMove {
+  match strategy(values, now) {
+    :play(move) => move
+    :nap(mix) => :nap(1 + (rng.weighted(mix) else panic("a mix adds up to 1")))
+  }
+}
