@@ -1,6 +1,7 @@
 // The computer's seal.
 import random { Rng }
 import ./position { Position, SealMove }
+import ./sea
 import ./values { Values, tie }
 
 // The seal either has one best move, or should nap with these odds for each length.
@@ -19,6 +20,11 @@ pub fn strategy(values: Values, now: Position) -> Strategy {
 }
 
 pub fn choose(values: Values, now: Position, edit rng: Rng) -> SealMove {
+  claim now.is_safe(result)
+
+  // A nap leaves at least one air for each row that the seal will have to climb.
+  claim if result is :nap(length) { now.air - length >= sea.spiral(now.seal, length).depth }
+
   match strategy(values, now) {
     :play(move) => move
     :nap(mix) => :nap(1 + (rng.weighted(mix) else panic("a mix adds up to 1")))

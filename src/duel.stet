@@ -28,6 +28,8 @@ const tolerance = 1e-8
 pub fn solve(start: Position, worth: fn(Position) -> F64) -> Duel? {
   require start.has_lunge
 
+  claim if result is some(duel) { duel.length_mix.size == start.longest_safe_nap() }
+
   longest = start.longest_safe_nap()
   if longest == 0 { return none }
 

@@ -55,6 +55,12 @@ pub type Game { pub readonly scene: Scene, nap_length: NapLength = 1 }
 
   claim if @scene.phase is :breathing { @scene.position.seal.depth == 0 }
 
+// The seal has drowned, or is in a nap that it will drown at the end of.
+spec fn Game.is_drowning(self) -> Bool {
+  @scene.phase is :over(:drowned)
+    or (@scene.phase is :asleep(nap) and not nap.start.is_safe(:nap(@nap_length)))
+}
+
 pub fn Game.new(dives: DiveCount) -> Game {
   Game { scene: Scene { position: Position.before_first_dive(dives), phase: :breathing } }
 }
@@ -73,6 +79,7 @@ pub fn Game.move_seal(edit self, move: SealMove) -> Turn {
   claim fails == (old @scene.position.refuse_seal(move) is not none)
   claim if fails { identical(self, old self) }
   claim @scene.phase is not :over(:caught)
+  claim if succeeds { @is_drowning() == not (old @scene.position).is_safe(move) }
 
   // A nap starts from where the seal is, and is as long as the seal said.
   claim if succeeds and move is :nap(length) {
@@ -110,6 +117,9 @@ pub fn Game.move_shark(edit self, move: SharkMove) -> Turn {
   claim fails == (was.position.refuse_shark(move, was.target()) is not none)
   claim if fails { identical(self, old self) }
   claim @nap_length == old @nap_length
+
+  // Nothing that the shark does can drown a seal that left itself enough air.
+  claim if @is_drowning() { (old self).is_drowning() }
 
   // A seal with turns left to sleep drifts exactly one step, whatever the shark does.
   claim if succeeds and was.phase is :asleep(nap) and nap.slept < @nap_length {

@@ -13,6 +13,8 @@ const noise = 1e-11
 pub fn solve(columns: [List<F64>]) -> Solution {
   require columns.size > 0 and columns[0].size > 0
 
+  claim result.row_mix.size == columns[0].size
+
   var tableau = Tableau.new(columns)
   while tableau.entering_variable() is some(variable) {
     tableau.pivot(tableau.leaving_row(variable), variable)

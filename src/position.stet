@@ -64,6 +64,15 @@ pub fn Position.spare_air_after_nap(self, length: NapLength) -> Int {
   @air - length - sea.spiral(@seal, length).depth
 }
 
+// Whether the seal can still surface once this move is over.
+pub fn Position.is_safe(self, move: SealMove) -> Bool {
+  match move {
+    :swim(to) => to.depth < @air
+    :nap(length) => @spare_air_after_nap(length) >= 0
+    :climb => true
+  }
+}
+
 // The longest nap that leaves enough air to surface, or 0 if the seal can't afford any nap here.
 pub fn Position.longest_safe_nap(self) -> Int {
   claim 0 <= result <= sea.longest_nap
@@ -106,10 +115,12 @@ pub fn Position.refuse_shark(self, move: SharkMove, target: Cell?) -> Refusal? {
 
 // The cells that the seal can swim to and still surface, deepest first.
 pub fn Position.safe_swims(self) -> List<Cell> {
+  claim every to in result { @is_safe(:swim(to)) }
+
   var cells = List<Cell>()
   for down in [1, 0, -1] {
     for right in [0, -1, 1] {
-      if @seal.shifted(right, down) is some(to) and to.depth < @air { cells.push(to) }
+      if @seal.shifted(right, down) is some(to) and @is_safe(:swim(to)) { cells.push(to) }
     }
   }
 

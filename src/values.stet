@@ -103,6 +103,8 @@ pub fn Values.nap_duel(self, now: Position) -> Duel? {
 
 // The seal's safe moves that involve no guessing, each with the chance that it leaves.
 pub fn Values.plain_moves(self, now: Position) -> List<(SealMove, F64)> {
+  claim every option in result { now.is_safe(option.0) }
+
   var moves = List<(SealMove, F64)>()
   if now.seal.depth > 0 { moves.push((:climb, @surfaced(now.after_climb()))) }
   if not now.has_lunge {
