@@ -86,6 +86,19 @@ pub fn Position.longest_safe_nap(self) -> Int {
   longest
 }
 
+// Whether a shark that guessed right could strike during this nap. The first turn of a nap is free,
+// and the shark needs a move for the lunge itself, so it has two strokes fewer than the turn's
+// number.
+pub fn Position.can_be_caught_napping(self, length: NapLength) -> Bool {
+  if not @has_lunge { return false }
+  for turn in 2..=length {
+    target = sea.spiral(@seal, turn)
+    if sea.distance(@shark, target) - (turn - 2) <= sea.zone_at(target.depth).reach { return true }
+  }
+
+  false
+}
+
 pub fn Position.refuse_seal(self, move: SealMove) -> Refusal? {
   match move {
     :swim(to) if to.depth == 0 => :not_under_water

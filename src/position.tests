@@ -48,3 +48,25 @@ test "a nap costs air for its turns, and more for the longer climb" {
   expect position.after_nap(4) == Position { ..diving("E5", "D3", air: 6), rest: 4 }
   expect position.spare_air() == 7 and position.spare_air_after_nap(4) == 1
 }
+
+// Tries every way that the shark could swim before it lunges.
+fn can_catch(start: Position, length: NapLength, slept: NapLength, shark: Cell) -> Bool {
+  if slept == length { return false }
+  now = Position { ..start, shark }
+  now.refuse_shark(:lunge, sea.spiral(start.seal, slept + 1)) is none
+    or sea.underwater_cells.any(
+      to => now.refuse_shark(:swim(to), none) is none and can_catch(start, length, slept + 1, to)
+    )
+}
+
+test "a nap is risky exactly when the shark has some way to catch it" {
+  has_lunge = each(true, false)
+  for depth in 2..=7 {
+    for shark in sea.underwater_cells {
+      start = Position { ..diving("F{depth}", "A1"), shark, has_lunge }
+      for length in 1..=5 {
+        expect start.can_be_caught_napping(length) == can_catch(start, length, 1, shark)
+      }
+    }
+  }
+}
