@@ -1,0 +1,52 @@
+// One game in progress, with the computer's players and the record of its turns.
+import random { Rng }
+import ./computer_seal
+import ./computer_shark { Shark }
+import ./game { Game, Scene, Turn }
+import ./position { DiveCount }
+import ./sea
+import ./values { Values }
+
+pub type Session {
+  pub readonly values: Values,
+  pub readonly history: List<Turn> = [],
+  game: Game,
+  sea_rng: Rng,
+  seal_rng: Rng,
+  shark: Shark,
+}
+
+// The same seed and the same moves always give the same game.
+pub fn Session.new(dives: DiveCount, seed: Int) -> Session {
+  Session {
+    values: Values.new(dives),
+    game: Game.new(dives),
+    sea_rng: random.stream(seed, 0),
+    seal_rng: random.stream(seed, 1),
+    shark: Shark.new(random.stream(seed, 2)),
+  }
+}
+
+pub fn Session.scene(self) -> Scene { @game.scene }
+
+// Starts the next dive, or has the computer move for whoever's turn it is.
+pub fn Session.play_computer(edit self) -> Turn {
+  scene = @scene()
+  turn = {
+    match scene.phase {
+      :breathing => @game.start_dive(@sea_rng.below(sea.column_count))
+      :seal_turn => @game.move_seal(computer_seal.choose(@values, scene.position, edit @seal_rng))
+      :shark_turn | :asleep(_) => @game.move_shark(@shark.choose(@values, scene))
+      :over(_) => panic("the game is over")
+    }
+  } catch _ {
+    panic("the computer only makes moves that are allowed")
+  }
+
+  @record(turn)
+}
+
+fn Session.record(edit self, turn: Turn) -> Turn {
+  @history.push(turn)
+  turn
+}
