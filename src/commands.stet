@@ -1,4 +1,5 @@
 // Reads what a player types.
+import ./position { Position, Refusal, SealMove, SharkMove }
 import ./sea { Cell, Column, Depth, NapLength }
 
 // A move as the player put it, which may not be one that its side can make.
@@ -10,6 +11,9 @@ pub type Command = move(Order, insists: Bool) | look | help | quit
 pub table Mistake | message: Str {
   unknown         | "That isn't a command. Type help to see them."
   bad_nap         | "Say how many turns to sleep, from 1 to 5, as in: nap 3"
+  only_for_seal   | "Only the seal can do that."
+  only_for_shark  | "Only the shark can do that."
+  would_drown     | "That would leave too little air to surface. To drown anyway, end the line with !"
 }
 
 pub fn parse(line: Str) -> Command {
@@ -55,4 +59,30 @@ table direction(name: Str) -> (Int, Int)? {
   "down left" or "dl"  => (-1, 1)
   "down right" or "dr" => (1, 1)
   else                 => none
+}
+
+pub fn Order.for_seal(self, now: Position, insists: Bool) -> SealMove {
+  claim if succeeds { insists or now.is_safe(result) }
+
+  move: SealMove = match self {
+    :stroke(right, down) => :swim(now.seal.shifted(right, down) else fail Refusal.not_under_water)
+    :swim_to(cell) => :swim(cell)
+    :nap(length) => :nap(length)
+    :climb => :climb
+    :lunge => fail Mistake.only_for_shark
+  }
+
+  // A move that isn't allowed at all shouldn't be offered as one to insist on.
+  if now.refuse_seal(move) is some(refusal) { fail refusal }
+  if not insists and not now.is_safe(move) { fail Mistake.would_drown }
+  move
+}
+
+pub fn Order.for_shark(self, now: Position) -> SharkMove {
+  match self {
+    :stroke(right, down) => :swim(now.shark.shifted(right, down) else fail Refusal.not_under_water)
+    :swim_to(cell) => :swim(cell)
+    :lunge => :lunge
+    :nap(_) | :climb => fail Mistake.only_for_seal
+  }
 }

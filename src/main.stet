@@ -1,15 +1,17 @@
 import cli
-import ./play
+import io
+import ./play { Role }
 import ./position { DiveCount }
 import ./session { Session }
 
 // A Nap on the Way Down: a seal must sleep to win, and a shark must guess when it will wake.
 data Options {
+  role: Role = :seal,    // play the seal or the shark, or watch the computer play both
   dives: DiveCount = 3,  // how many dives the seal has, needing 4 rest for each
   seed: Int?,            // replay the computer's luck from an earlier game
 }
 
-Options is cli.Cli { dives as "--dives N", seed as "--seed N" }
+Options is cli.Cli { role as "ROLE", dives as "--dives N", seed as "--seed N" }
 
 // A fresh seed is short, so that it's easy to type again.
 const seed_count = 1_000_000
@@ -17,11 +19,10 @@ const seed_count = 1_000_000
 fn main() -> u8 {
   options = cli.read<Options>("nap") catch e { return cli.report(e) }
   seed = options.seed else Random.below(seed_count)
-  Console.print("A Nap on the Way Down")
   var session = Session.new(options.dives, seed)
-  play.run(edit session)
+  play.run(edit session, options.role) catch e { return io.report(2, "nap: {e}") }
 
   // This comes last, since it would give away the computer's choices.
-  Console.print("To replay this game: --dives {options.dives} --seed {seed}")
+  Console.print("To replay this game: {options.role.name} --dives {options.dives} --seed {seed}")
   0
 }

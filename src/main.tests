@@ -5,7 +5,7 @@ fn with_tool(scene: fn()) { scenarios.run(main, autostart: false, scene) }
 
 test "the computer plays itself to the end, and the seed replays the game" with scenarios {
   with_tool(() => {
-    first = run_command("--dives 1")
+    first = run_command("watch --dives 1")
     expect first.exit_code == 0 and first.stdout.contains(" wins")
     (_, some(options)) = first.stdout.trim().cut_text("To replay this game: ") else panic("no seed")
     expect run_command(options) == first
@@ -14,6 +14,73 @@ test "the computer plays itself to the end, and the seed replays the game" with 
 
 test "a bad option is refused" with scenarios {
   with_tool(() => {
-    expect run_command(each("--dives 0", "--dives 6", "--seed x")).exit_code == 2
+    expect run_command(each("whale", "--dives 0", "--dives 6", "--seed x")).exit_code == 2
+  })
+}
+
+// Plays a game of one dive, and returns what was printed after the opening help.
+fn play(role: Str, lines: [Str], seed: Int = 1) -> Text {
+  result = run_command("{role} --dives 1 --seed {seed}", input: lines.join("\n"))
+  expect result.exit_code == 0 and result.stderr == ""
+  (_, some(game)) = result.stdout.cut_text("leave the game\n") else panic("no help")
+  game
+}
+
+test "a seal that climbs without sleeping loses" with scenarios {
+  with_tool(() => {
+    expect play("seal", ["down", "climb"])
+      .contains("The seal is out of dives, with only 0 of the 4")
+  })
+}
+
+test "a reckless nap is sometimes caught, and sometimes wins" with scenarios {
+  with_tool(() => {
+    games = List.filled_by(8, seed => play("seal", ["d", "d", "d", "nap 4", "climb"], seed))
+    expect games.any(game => game.contains("It caught the seal napping"))
+    expect games.any(game => game.contains("The seal wins!"))
+  })
+}
+
+test "a seal is warned before it drowns, and may insist" with scenarios {
+  with_tool(() => {
+    descent = List.filled(7, "d"[..])
+    warned = play("seal", descent + ["nap 3"])
+    expect warned.contains("too little air to surface") and not warned.contains("falls asleep")
+    expect play("seal", descent + ["w", "w", "w!"]).contains("The seal drowns, 7 deep with 6 air.")
+  })
+}
+
+test "a refused line is explained, and costs no turn" with scenarios {
+  long_line = "x".repeat(5000)
+  (role, line, message) = each(
+    ("seal", "climb", "The seal is at the surface, and has to swim down."),
+    ("seal", "nap 2", "It's too rough to sleep here. Swim down to depth 2 or deeper."),
+    ("seal", "left", "Swim between depths 1 and 7. The seal surfaces by typing climb."),
+    ("seal", "a1", "The seal swims one cell at a time."),
+    ("seal", "lunge", "Only the shark can do that."),
+    ("seal", long_line[..], "That isn't a command. Type help to see them."),
+    ("shark", "dl", "The shark swims one cell at a time, and not diagonally."),
+    ("shark", "lunge", "The seal is awake, and would dodge. Wait until it sleeps."),
+    ("shark", "nap 2", "Only the seal can do that."),
+  )
+
+  with_tool(() => {
+    var lines = play(role, [line, "d", "d"]).lines().map(it => copy it)
+    at = lines.find(message) else panic("no message")
+    lines.remove_range(at, at + 2)  // the message, and the prompt again
+    expect lines.join("\n") + "\n" == play(role, ["d", "d"])
+  })
+}
+
+test "a shark that only waits loses" with scenarios {
+  with_tool(() => {
+    expect play("shark", List.filled(20, "wait"[..])).contains("The seal wins!")
+  })
+}
+
+test "quitting and the end of input both leave the game" with scenarios {
+  with_tool(() => {
+    expect play("seal", ["d"]).contains("You leave the game unfinished.")
+    expect play("seal", ["d", "quit", "d"]) == play("seal", ["d"])
   })
 }

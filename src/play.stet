@@ -1,19 +1,109 @@
 // Runs a game on the terminal, in whole lines.
+import io
 import ./board
+import ./commands { Command, Mistake }
+import ./game { Scene, Turn }
+import ./position { Refusal }
 import ./session { Session }
 import ./story
 
-pub fn run(edit session: Session) {
+const help: Str = embed "help.txt"
+
+// No command is anywhere near this long, so a longer line is answered like any other unknown one.
+const max_line_bytes = 4096
+
+pub table Role | greeting: Str {
+  seal         | "You are the seal."
+  shark        | "You are the shark."
+  watch        | "The computer plays both sides."
+}
+
+// A spent shark can only wait, so its player isn't asked.
+fn Role.has_the_move(self, scene: Scene) -> Bool {
+  match self {
+    :seal => scene.phase is :seal_turn
+    :shark => scene.is_shark_to_move() and scene.position.has_lunge
+    :watch => false
+  }
+}
+
+pub fn run(edit session: Session, role: Role) {
+  Console.print("A Nap on the Way Down. {role.greeting}")
+  if role is not :watch { Console.print("\n{help.trim_end()}") }
+  Console.print("\n{play_to_end(edit session, role)}")
+}
+
+// Returns the sentence that closes the game.
+fn play_to_end(edit session: Session, role: Role) -> Text {
   loop {
     scene = session.scene()
-    if scene.phase is :over(ending) {
-      Console.print("\n{story.conclude(ending, scene.position)}")
-      return
+    if scene.phase is :over(ending) { return story.conclude(ending, scene.position) }
+
+    turn = if role.has_the_move(scene) {
+      ask_for_move(edit session) else return "You leave the game unfinished."
+    } else {
+      session.play_computer()
     }
 
-    turn = session.play_computer()
     if turn.event is :dived { Console.print("") }
     if story.tell(turn) is some(text) { Console.print(text) }
-    if turn.event is :fell_asleep { Console.print("\n{board.draw(turn.after)}\n") }
+    if role is :watch and turn.event is :fell_asleep {
+      Console.print("\n{board.draw(turn.after)}\n")
+    }
   }
+}
+
+// Answers lines until one is a move that's allowed. Returns none if the player leaves.
+fn ask_for_move(edit session: Session) -> Turn? {
+  scene = session.scene()
+  show(scene)
+  loop {
+    Console.print(prompt(scene))
+    {
+      match read_command() {
+        :move(order, insists) => return session.play_order(order, insists)
+        :look => show(scene)
+        :help => Console.print(help.trim_end())
+        :quit => return none
+      }
+    } catch e {
+      match e {
+        Mistake(mistake) => Console.print(mistake.message)
+        Refusal(refusal) => Console.print(refusal.message)
+        io.Error(error) => fail error
+      }
+    }
+  }
+}
+
+fn read_command() -> Command {
+  line = io.read_stdin_line(max_line_bytes) catch io.Error { reason: :too_large, .. } {
+    fail Mistake.unknown
+  }
+
+  bytes = line else return :quit
+  commands.parse(bytes.utf8() else fail Mistake.unknown)
+}
+
+fn show(scene: Scene) {
+  Console.print("\n{board.draw(scene)}")
+  if scene.phase is :seal_turn and scene.position.longest_safe_nap() > 0 {
+    Console.print(board.nap_menu(scene.position))
+  }
+}
+
+fn prompt(scene: Scene) -> Text {
+  now = scene.position
+  if scene.phase is :seal_turn {
+    if now.is_rested() { return "Seal, you have all the rest you need. Climb to win!" }
+    if now.seal.depth == 0 { return "Seal, your move: down, down left or down right?" }
+    if now.spare_air() == 0 { return "Seal, you have just enough air to climb." }
+    return "Seal, your move: swim, {if now.longest_safe_nap() > 0 { "nap, " } else { "" }}wait or climb?"
+  }
+
+  if scene.can_lunge() and scene.target() is some(target) {
+    return "Shark, your move: swim, wait, or lunge at {target} if you think it will sleep on?"
+  }
+
+  "Shark, your move: swim or wait?"
 }

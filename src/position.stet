@@ -28,16 +28,17 @@ pub type SharkMove = swim(Cell) | lunge
 // The shark's strokes, as columns to the right and rows down.
 pub const shark_strokes = [(0, 0), (0, 1), (-1, 0), (1, 0), (0, -1)]
 
-pub type Refusal =
-  | too_far_for_seal
-  | too_far_for_shark
-  | not_under_water
-  | not_diving
-  | too_shallow
-  | out_of_breath
-  | seal_is_awake
-  | out_of_reach
-  | shark_is_spent
+pub table Refusal   | message: Str {
+  too_far_for_seal  | "The seal swims one cell at a time."
+  too_far_for_shark | "The shark swims one cell at a time, and not diagonally."
+  not_under_water   | "Swim between depths 1 and 7. The seal surfaces by typing climb."
+  not_diving        | "The seal is at the surface, and has to swim down."
+  too_shallow       | "It's too rough to sleep here. Swim down to depth 2 or deeper."
+  out_of_breath     | "The seal hasn't the air for that."
+  seal_is_awake     | "The seal is awake, and would dodge. Wait until it sleeps."
+  out_of_reach      | "The next cell of the seal's spiral is out of reach."
+  shark_is_spent    | "The shark is spent until the next dive."
+}
 
 // Sleep deepens as it goes on. A nap of one turn gives no rest, and is only good as a feint.
 pub table rest_from(length: NapLength) -> Size {

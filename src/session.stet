@@ -1,5 +1,6 @@
 // One game in progress, with the computer's players and the record of its turns.
 import random { Rng }
+import ./commands { Order }
 import ./computer_seal
 import ./computer_shark { Shark }
 import ./game { Game, Scene, Turn }
@@ -41,6 +42,20 @@ pub fn Session.play_computer(edit self) -> Turn {
     }
   } catch _ {
     panic("the computer only makes moves that are allowed")
+  }
+
+  @record(turn)
+}
+
+// Makes a person's move for whoever's turn it is.
+pub fn Session.play_order(edit self, order: Order, insists: Bool) -> Turn {
+  claim if fails { identical(self, old self) }
+
+  scene = @scene()
+  turn = if scene.phase is :seal_turn {
+    @game.move_seal(order.for_seal(scene.position, insists))
+  } else {
+    @game.move_shark(order.for_shark(scene.position))
   }
 
   @record(turn)

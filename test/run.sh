@@ -3,7 +3,7 @@
 set -e
 
 for dives in 3 5; do
-  "$PROGRAM" --dives $dives --seed 1 > out
+  "$PROGRAM" watch --dives $dives --seed 1 > out
   grep -q "^Dive 1 of $dives " out
   grep -Eq '^The (seal|shark) wins' out
 done
