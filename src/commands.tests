@@ -3,6 +3,7 @@ import ./cells { cell }
 test parse {
   ""            => :look
   " HELP "      => :help
+  "log"         => :log
   "q"           => :quit
   "d"           => :move(:stroke(0, 1), insists: false)
   "Down   left" => :move(:stroke(-1, 1), insists: false)

@@ -15,4 +15,5 @@ The seal must get enough rest and surface before its dives run out. The shark mu
   nap 3                   sleep for that many turns, as the seal (n 3)
   climb                   surface and end the dive, as the seal
   lunge                   strike, as the shark
+  log                     chart the depth, rest and close calls so far
   look, help, quit        show the sea again, show this, or leave the game

@@ -84,3 +84,10 @@ test "quitting and the end of input both leave the game" with scenarios {
     expect play("seal", ["d", "quit", "d"]) == play("seal", ["d"])
   })
 }
+
+test "the log is shown on request, and at the end" with scenarios {
+  with_tool(() => {
+    game = play("seal", ["d", "log", "d"])
+    expect game.contains("Log of dive 1: down to 1,") and game.contains("Log of dive 1: down to 2,")
+  })
+}

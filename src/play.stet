@@ -2,6 +2,7 @@
 import io
 import ./board
 import ./commands { Command, Mistake }
+import ./dive_log
 import ./game { Scene, Turn }
 import ./position { Refusal }
 import ./session { Session }
@@ -30,7 +31,8 @@ fn Role.has_the_move(self, scene: Scene) -> Bool {
 pub fn run(edit session: Session, role: Role) {
   Console.print("A Nap on the Way Down. {role.greeting}")
   if role is not :watch { Console.print("\n{help.trim_end()}") }
-  Console.print("\n{play_to_end(edit session, role)}")
+  closing = play_to_end(edit session, role)
+  Console.print("\n{dive_log.draw(session.history)}\n\n{closing}")
 }
 
 // Returns the sentence that closes the game.
@@ -63,6 +65,7 @@ fn ask_for_move(edit session: Session) -> Turn? {
       match read_command() {
         :move(order, insists) => return session.play_order(order, insists)
         :look => show(scene)
+        :log => Console.print("\n{dive_log.draw(session.history)}\n")
         :help => Console.print(help.trim_end())
         :quit => return none
       }
