@@ -53,6 +53,13 @@ test "a lunge misses a seal that wakes, and spends the shark until the next dive
   expect after.has_lunge and after.air == 16 and after.rest == 1 and after.shark == cell("F3")
 }
 
+test "there is nothing to lunge at on the last turn of the longest nap" {
+  var game = descended(2, 2)
+  _ = game.move_seal(:nap(5))
+  for _ in 0..4 { _ = game.wait() }
+  expect game.move_shark(:lunge) fails :no_target
+}
+
 test "sleeping within the shark's reach is noticed" {
   var game = descended(2, 2)
   _ = game.move_seal(:nap(5))

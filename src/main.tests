@@ -60,7 +60,7 @@ test "a refused line is explained, and costs no turn" with scenarios {
     ("seal", "lunge", "Only the shark can do that."),
     ("seal", long_line[..], "That isn't a command. Type help to see them."),
     ("shark", "dl", "The shark swims one cell at a time, and not diagonally."),
-    ("shark", "lunge", "The seal is awake, and would dodge. Wait until it sleeps."),
+    ("shark", "lunge", "There's no spiral to lunge at. The seal is awake, or is about to wake."),
     ("shark", "nap 2", "Only the seal can do that."),
   )
 

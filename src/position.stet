@@ -35,7 +35,7 @@ pub table Refusal   | message: Str {
   not_diving        | "The seal is at the surface, and has to swim down."
   too_shallow       | "It's too rough to sleep here. Swim down to depth 2 or deeper."
   out_of_breath     | "The seal hasn't the air for that."
-  seal_is_awake     | "The seal is awake, and would dodge. Wait until it sleeps."
+  no_target         | "There's no spiral to lunge at. The seal is awake, or is about to wake."
   out_of_reach      | "The next cell of the seal's spiral is out of reach."
   shark_is_spent    | "The shark is spent until the next dive."
 }
@@ -113,7 +113,7 @@ pub fn Position.refuse_seal(self, move: SealMove) -> Refusal? {
   }
 }
 
-// `target` is the next cell of the seal's spiral, or none if the seal is awake.
+// `target` is the next cell of the seal's spiral, or none if it has no spiral left to follow.
 pub fn Position.refuse_shark(self, move: SharkMove, target: Cell?) -> Refusal? {
   match move {
     :swim(to) if to == @shark => none
@@ -121,7 +121,7 @@ pub fn Position.refuse_shark(self, move: SharkMove, target: Cell?) -> Refusal? {
     :swim(to) if to.depth == 0 => :not_under_water
     :swim(to) => if sea.distance(@shark, to) > 1 { :too_far_for_shark } else { none }
     :lunge => {
-      cell = target else return :seal_is_awake
+      cell = target else return :no_target
       if sea.is_within_reach(@shark, cell) { none } else { :out_of_reach }
     }
   }

@@ -33,7 +33,7 @@ test "a lunge needs a sleeper within reach" {
   position = diving("B4", "A4")
   expect position.refuse_shark(:lunge, cell("C4")) is none
   expect position.refuse_shark(:lunge, cell("C5")) == :out_of_reach
-  expect position.refuse_shark(:lunge, none) == :seal_is_awake
+  expect position.refuse_shark(:lunge, none) == :no_target
 }
 
 test "a shark that has lunged can only wait" {
