@@ -6,7 +6,7 @@ import ./sea { Cell, Column, Depth, NapLength }
 pub type Order = stroke(right: Int, down: Int) | swim_to(Cell) | nap(NapLength) | climb | lunge
 
 // A line that ends in ! insists on its move, even if the seal would drown.
-pub type Command = move(Order, insists: Bool) | look | log | help | quit
+pub type Command = move(Order, insists: Bool) | look | log | hint | help | quit
 
 pub table Mistake | message: Str {
   unknown         | "That isn't a command. Type help to see them."
@@ -22,6 +22,7 @@ pub fn parse(line: Str) -> Command {
   match words {
     [] | ["look"] => :look
     ["log"] => :log
+    ["hint"] => :hint
     ["help"] | ["?"] => :help
     ["quit"] | ["q"] => :quit
     else => :move(parse_order(words), insists: typed.ends_with("!"))

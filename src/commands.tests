@@ -4,6 +4,7 @@ test parse {
   ""            => :look
   " HELP "      => :help
   "log"         => :log
+  "hint"        => :hint
   "q"           => :quit
   "d"           => :move(:stroke(0, 1), insists: false)
   "Down   left" => :move(:stroke(-1, 1), insists: false)

@@ -4,6 +4,7 @@ import ./board
 import ./commands { Command, Mistake }
 import ./dive_log
 import ./game { Scene, Turn }
+import ./hint
 import ./position { Refusal }
 import ./session { Session }
 import ./story
@@ -66,6 +67,7 @@ fn ask_for_move(edit session: Session) -> Turn? {
         :move(order, insists) => return session.play_order(order, insists)
         :look => show(scene)
         :log => Console.print("\n{dive_log.draw(session.history)}\n")
+        :hint => Console.print(hint.advise(session.values, scene))
         :help => Console.print(help.trim_end())
         :quit => return none
       }
