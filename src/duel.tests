@@ -1,5 +1,6 @@
 import random
 import ./cells { cell }
+import ./values { Values }
 
 fn diving(seal: Cell, shark: Cell, air: position.Air) -> Position {
   Position { ..Position.before_first_dive(1), dive: 1, seal, shark, air }
@@ -86,5 +87,40 @@ test "neither side can beat the other's mix" (seed: u16) {
   for length in 1..=duel.length_mix.size {
     outcomes = duel.plans.map(plan => outcome(start, seed, plan, length))
     expect average(outcomes, duel.plan_mix) < duel.value + 1e-6
+  }
+}
+
+// Real payoffs have many near ties, which is where rounding could lead the simplex method astray.
+fn expect_both_mixes_hold(values: Values, start: Position) {
+  duel = values.nap_duel(start) else return
+  stakes = List.filled_by(
+    duel.length_mix.size,
+    at => Stakes.new(start, at + 1, it => values.seal_to_move(it)),
+  )
+  expect (duel.length_mix.sum() - 1.0).abs() < 1e-6 and (duel.plan_mix.sum() - 1.0).abs() < 1e-6
+
+  answer = best_plan(start, stakes, duel.length_mix)
+  expect average(payoffs_of(answer, stakes), duel.length_mix) > duel.value - 1e-6
+  payoffs = duel.plans.map(plan => payoffs_of(plan, stakes))
+  for at in 0..stakes.size {
+    expect average(payoffs.map(paid => paid[at]), duel.plan_mix) < duel.value + 1e-6
+  }
+}
+
+test "both mixes hold in every nap of a real game" {
+  set_time_limit(120s)
+  dives = 3
+  values = Values.new(dives)
+  first = Position.before_first_dive(dives)
+  for seal in sea.underwater_cells.filter(it => it.column == 3) {
+    for shark in sea.underwater_cells {
+      for air in seal.depth..=position.full_air - seal.depth {
+        for dive in 1..=dives {
+          for rest in 0..first.rest_goal() {
+            expect_both_mixes_hold(values, Position { ..first, dive, rest, air, seal, shark })
+          }
+        }
+      }
+    }
   }
 }

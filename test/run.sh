@@ -7,3 +7,18 @@ for dives in 3 5; do
   grep -q "^Dive 1 of $dives " out
   grep -Eq '^The (seal|shark) wins' out
 done
+
+# A person's lines come through a pipe, among them a huge one and one that isn't text.
+{
+  printf 'down\n'
+  head -c 1000000 /dev/zero | tr '\0' x
+  printf '\n\377\376\nhint\nclimb\ndown\nclimb\ndown\nclimb\n'
+} | "$PROGRAM" --seed 1 > out
+test "$(grep -c "That isn't a command" out)" = 2
+grep -q "^The seal's chance is " out
+grep -q '^Log of dive 3: down to 1, +0 rest, 0 close calls$' out
+grep -q '^The shark wins. The seal is out of dives' out
+
+# A shark that never lunges can't win.
+yes wait | "$PROGRAM" shark --seed 1 > out
+grep -q '^The seal wins!' out
