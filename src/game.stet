@@ -56,7 +56,7 @@ pub type Game { pub readonly scene: Scene, nap_length: NapLength = 1 }
   claim if @scene.phase is :breathing { @scene.position.seal.depth == 0 }
 
 // The seal has drowned, or is in a nap that it will drown at the end of.
-spec fn Game.is_drowning(self) -> Bool {
+pub spec fn Game.is_drowning(self) -> Bool {
   @scene.phase is :over(:drowned)
     or (@scene.phase is :asleep(nap) and not nap.start.is_safe(:nap(@nap_length)))
 }
@@ -67,6 +67,8 @@ pub fn Game.new(dives: DiveCount) -> Game {
 
 pub fn Game.start_dive(edit self, shark_column: Column) -> Turn {
   require @scene.phase is :breathing
+
+  claim @scene.phase is :seal_turn and @scene.position.rest == old @scene.position.rest
 
   before = @scene
   @scene = Scene { position: before.position.next_dive(shark_column), phase: :seal_turn }
@@ -79,6 +81,7 @@ pub fn Game.move_seal(edit self, move: SealMove) -> Turn {
   claim fails == (old @scene.position.refuse_seal(move) is not none)
   claim if fails { identical(self, old self) }
   claim @scene.phase is not :over(:caught)
+  claim @scene.position.rest == old @scene.position.rest
   claim if succeeds { @is_drowning() == not (old @scene.position).is_safe(move) }
 
   // A nap starts from where the seal is, and is as long as the seal said.
@@ -135,6 +138,10 @@ pub fn Game.move_shark(edit self, move: SharkMove) -> Turn {
       and @scene.position.seal == was.position.seal
       and @scene.position.rest == was.position.rest + position.rest_from(nap.slept)
   }
+
+  // Rest comes from nothing else.
+  claim @scene.position.rest == was.position.rest
+    or (was.phase is :asleep(nap) and nap.slept == @nap_length)
 
   // Nothing catches the seal but a lunge from within reach, while it's asleep.
   claim if @scene.phase is :over(:caught) {

@@ -32,6 +32,8 @@ pub fn Session.scene(self) -> Scene { @game.scene }
 
 // Starts the next dive, or has the computer move for whoever's turn it is.
 pub fn Session.play_computer(edit self) -> Turn {
+  claim if @game.is_drowning() { (old @game).is_drowning() }
+
   scene = @scene()
   turn = {
     match scene.phase {
