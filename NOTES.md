@@ -20,3 +20,19 @@ SPEC.md is a short brief, so these were decided here.
 4. The seal is only ever caught asleep, by a lunge that was within the shark's reach.
 5. The seal wins only by sleeping enough and getting back to the surface.
 6. A line that the game refuses costs no turn and changes nothing.
+
+## Other rules that a player would notice
+
+- The spiral goes one column right on every turn, and one row down on every second turn. On the sea
+  floor it goes on circling without sinking.
+- Each dive starts where the last one surfaced, with the shark at depth 3 in a random column.
+- The seal and the shark may share a cell. Only a lunge bites.
+- A close call is a lunge that the seal woke in time for, or a turn that it slept through although a
+  lunge would have caught it.
+- A move that would drown the seal is refused unless its line ends in `!`. A nap with more turns
+  than the seal has air is always refused. A fatal nap runs its course, and the seal drowns on waking.
+- A spent shark can't swim, and its player isn't asked for moves until the next dive.
+- A computer seal that a perfect shark would be sure to catch still tries the nap that it needs.
+- The end of input is the same as `quit`. The exit code is 0 whoever wins, and 2 for a bad option or
+  input that can't be read.
+- The seed is printed only when the game is over, since it would give away the computer's choices.
