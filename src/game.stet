@@ -36,6 +36,12 @@ pub fn Scene.target(self) -> Cell? {
 pub fn Scene.can_lunge(self) -> Bool { @position.refuse_shark(:lunge, @target()) is none }
 pub fn Scene.is_shark_to_move(self) -> Bool { @phase is :shark_turn | :asleep(_) }
 
+spec fn Scene.has_surfaced(self) -> Bool { @phase is :breathing | :over(:rested | :sleepless) }
+
+spec fn is_same_dive(now: Position, was: Position) -> Bool {
+  now.dive == was.dive and now.dives == was.dives
+}
+
 // `nap_length` is what the seal chose for its latest nap.
 pub type Game { pub readonly scene: Scene, nap_length: NapLength = 1 }
   // A sleeping seal is on its spiral, and hasn't slept for longer than it chose.
@@ -55,6 +61,23 @@ pub type Game { pub readonly scene: Scene, nap_length: NapLength = 1 }
 
   claim if @scene.phase is :breathing { @scene.position.seal.depth == 0 }
 
+  // The seal never gets an extra dive, and is only sent down again if it needs more rest.
+  claim @scene.position.dive <= @scene.position.dives
+  claim if @scene.phase is :breathing {
+    @scene.position.dive < @scene.position.dives
+      and @scene.position.rest < 4 * @scene.position.dives
+  }
+
+  // It never loses for want of sleep with a dive left, or with the rest that it needs.
+  claim if @scene.phase is :over(:sleepless) {
+    @scene.position.seal.depth == 0
+      and @scene.position.dive == @scene.position.dives
+      and @scene.position.rest < 4 * @scene.position.dives
+  }
+
+  // It never drowns with the air to surface.
+  claim if @scene.phase is :over(:drowned) { @scene.position.air < @scene.position.seal.depth }
+
 // The seal has drowned, or is in a nap that it will drown at the end of.
 pub spec fn Game.is_drowning(self) -> Bool {
   @scene.phase is :over(:drowned)
@@ -62,6 +85,9 @@ pub spec fn Game.is_drowning(self) -> Bool {
 }
 
 pub fn Game.new(dives: DiveCount) -> Game {
+  claim result.scene.phase is :breathing and result.scene.position.dives == dives
+  claim result.scene.position.dive == 0 and result.scene.position.rest == 0
+
   Game { scene: Scene { position: Position.before_first_dive(dives), phase: :breathing } }
 }
 
@@ -69,6 +95,8 @@ pub fn Game.start_dive(edit self, shark_column: Column) -> Turn {
   require @scene.phase is :breathing
 
   claim @scene.phase is :seal_turn and @scene.position.rest == old @scene.position.rest
+  claim @scene.position.dives == old @scene.position.dives
+  claim @scene.position.dive == old @scene.position.dive + 1
 
   before = @scene
   @scene = Scene { position: before.position.next_dive(shark_column), phase: :seal_turn }
@@ -83,6 +111,10 @@ pub fn Game.move_seal(edit self, move: SealMove) -> Turn {
   claim @scene.phase is not :over(:caught)
   claim @scene.position.rest == old @scene.position.rest
   claim if succeeds { @is_drowning() == not (old @scene.position).is_safe(move) }
+  claim is_same_dive(@scene.position, old @scene.position)
+
+  // A climb ends the dive, and nothing else does. Game's claims say which of the three follows.
+  claim if succeeds { (move is :climb) == @scene.has_surfaced() }
 
   // A nap starts from where the seal is, and is as long as the seal said.
   claim if succeeds and move is :nap(length) {
@@ -120,6 +152,7 @@ pub fn Game.move_shark(edit self, move: SharkMove) -> Turn {
   claim fails == (was.position.refuse_shark(move, was.target()) is not none)
   claim if fails { identical(self, old self) }
   claim @nap_length == old @nap_length
+  claim is_same_dive(@scene.position, was.position) and not @scene.has_surfaced()
 
   // Nothing that the shark does can drown a seal that left itself enough air.
   claim if @is_drowning() { (old self).is_drowning() }

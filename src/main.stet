@@ -16,6 +16,11 @@ Options is cli.Cli { role as "ROLE", dives as "--dives N", seed as "--seed N" }
 // A fresh seed is short, so that it's easy to type again.
 const seed_count = 1_000_000
 
+// The game has as many dives as were asked for.
+claim before Session.new(dives, _) {
+  any cli.read<Options> returned options { dives == options.dives }
+}
+
 fn main() -> u8 {
   options = cli.read<Options>("nap") catch e { return cli.report(e) }
   seed = options.seed else Random.below(seed_count)

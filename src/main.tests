@@ -18,9 +18,9 @@ test "a bad option is refused" with scenarios {
   })
 }
 
-// Plays a game of one dive, and returns what was printed after the opening help.
-fn play(role: Str, lines: [Str], seed: Int = 1) -> Text {
-  result = run_command("{role} --dives 1 --seed {seed}", input: lines.join("\n"))
+// Plays a game, and returns what was printed after the opening help.
+fn play(role: Str, lines: [Str], seed: Int = 1, dives: DiveCount = 1) -> Text {
+  result = run_command("{role} --dives {dives} --seed {seed}", input: lines.join("\n"))
   expect result.exit_code == 0 and result.stderr == ""
   (_, some(game)) = result.stdout.cut_text("leave the game\n") else panic("no help")
   game
@@ -30,6 +30,17 @@ test "a seal that climbs without sleeping loses" with scenarios {
   with_tool(() => {
     expect play("seal", ["down", "climb"])
       .contains("The seal is out of dives, with only 0 of the 4")
+  })
+}
+
+test "the seal gets every dive that was asked for, and no more" with scenarios {
+  set_time_limit(120s)
+  dives = each(2..=5)
+  with_tool(() => {
+    game = play("seal", List.filled(6, "down\nclimb"[..]), dives: dives)
+    expect game.count("The seal takes a last breath") == dives
+    expect game.contains("Dive {dives} of {dives} ") and game.count("Log of dive") == dives
+    expect game.contains("The seal is out of dives, with only 0 of the {4 * dives} rest")
   })
 }
 

@@ -19,6 +19,8 @@ pub type Session {
 
 // The same seed and the same moves always give the same game.
 pub fn Session.new(dives: DiveCount, seed: Int) -> Session {
+  claim result.game == Game.new(dives)
+
   Session {
     values: Values.new(dives),
     game: Game.new(dives),
