@@ -63,8 +63,37 @@ table direction(name: Str) -> (Int, Int)? {
   else                 => none
 }
 
+// What an order means to a seal in this cell, if anything.
+pub spec fn Order.as_seal_move(self, seal: Cell) -> SealMove? {
+  match self {
+    :stroke(right, down) => :swim(try seal.shifted(right, down))
+    :swim_to(cell) => :swim(cell)
+    :nap(length) => :nap(length)
+    :climb => :climb
+    :lunge => none
+  }
+}
+
+pub spec fn Order.as_shark_move(self, shark: Cell) -> SharkMove? {
+  match self {
+    :stroke(right, down) => :swim(try shark.shifted(right, down))
+    :swim_to(cell) => :swim(cell)
+    :lunge => :lunge
+    :nap(_) | :climb => none
+  }
+}
+
 pub fn Order.for_seal(self, now: Position, insists: Bool) -> SealMove {
   claim if succeeds { insists or now.is_safe(result) }
+
+  // The move is the one that was typed. Above all, a nap is as long as its player said.
+  claim if succeeds { @as_seal_move(now.seal) == result }
+
+  // It's accepted whenever the rules allow it, unless it would drown a seal that didn't insist.
+  claim succeeds
+    == (@as_seal_move(now.seal) is some(typed)
+      and now.refuse_seal(typed) is none
+      and (insists or now.is_safe(typed)))
 
   move: SealMove = match self {
     :stroke(right, down) => :swim(now.seal.shifted(right, down) else fail Refusal.not_under_water)
@@ -81,10 +110,28 @@ pub fn Order.for_seal(self, now: Position, insists: Bool) -> SealMove {
 }
 
 pub fn Order.for_shark(self, now: Position) -> SharkMove {
+  claim if succeeds {
+    @as_shark_move(now.shark) == result
+  } else {
+    @as_shark_move(now.shark) is none
+  }
+
   match self {
     :stroke(right, down) => :swim(now.shark.shifted(right, down) else fail Refusal.not_under_water)
     :swim_to(cell) => :swim(cell)
     :lunge => :lunge
     :nap(_) | :climb => fail Mistake.only_for_seal
   }
+}
+
+// The rest exists only to be proved. The build reads every nap command, as the help spells them.
+claim are_naps_read_as_typed
+
+const are_naps_read_as_typed: Bool = [1, 2, 3, 4, 5].all(
+  length => is_nap_of("nap {length}", length) and is_nap_of("n {length}", length)
+)
+
+fn is_nap_of(line: Str, length: NapLength) -> Bool {
+  (plain, insistent) = (parse(line), parse("{line}!")) catch _ { return false }
+  plain == :move(:nap(length), insists: false) and insistent == :move(:nap(length), insists: true)
 }

@@ -84,6 +84,11 @@ pub spec fn Game.is_drowning(self) -> Bool {
     or (@scene.phase is :asleep(nap) and not nap.start.is_safe(:nap(@nap_length)))
 }
 
+// How many turns the seal chose to sleep for, if it's asleep. Only proofs can ask.
+pub spec fn Game.chosen_length(self) -> NapLength? {
+  if @scene.phase is :asleep(_) { @nap_length } else { none }
+}
+
 pub fn Game.new(dives: DiveCount) -> Game {
   claim result.scene.phase is :breathing and result.scene.position.dives == dives
   claim result.scene.position.dive == 0 and result.scene.position.rest == 0

@@ -30,6 +30,29 @@ fn Role.has_the_move(self, scene: Scene) -> Bool {
 }
 
 pub fn run(edit session: Session, role: Role) {
+  // A person's move is the one on the last line that they typed.
+  claim before Session.play_order(_, order, insists) {
+    last commands.parse returned command and command == :move(order, insists)
+  }
+
+  // A person only moves their own side, and the computer never takes a choice from them.
+  claim before Session.play_order(current, _, _) {
+    match role {
+      :seal => current.scene().phase is :seal_turn
+      :shark => current.scene().phase is :shark_turn | :asleep(_)
+      :watch => false
+    }
+  }
+
+  claim before Session.play_computer(current) {
+    match current.scene().phase {
+      :seal_turn => role is not :seal
+      :shark_turn | :asleep(_) => role is not :shark or not current.scene().position.has_lunge
+      :breathing => true
+      :over(_) => false
+    }
+  }
+
   Console.print("A Nap on the Way Down. {role.greeting}")
   if role is not :watch { Console.print("\n{help.trim_end()}") }
   closing = play_to_end(edit session, role)
@@ -82,6 +105,10 @@ fn ask_for_move(edit session: Session) -> Turn? {
 }
 
 fn read_command() -> Command {
+  claim before commands.parse(text) {
+    last io.read_stdin_line returned some(typed) and text.bytes == typed
+  }
+
   line = io.read_stdin_line(max_line_bytes) catch io.Error { reason: :too_large, .. } {
     fail Mistake.unknown
   }

@@ -55,6 +55,13 @@ pub fn Session.play_computer(edit self) -> Turn {
 pub fn Session.play_order(edit self, order: Order, insists: Bool) -> Turn {
   claim if fails { identical(self, old self) }
 
+  // The referee starts the very nap that was ordered, and no other order starts one.
+  claim if succeeds and (old self).scene().phase is :seal_turn {
+    @game.chosen_length() == if order is :nap(length) { some(length) } else { none }
+  }
+
+  claim if @game.is_drowning() { insists or (old @game).is_drowning() }
+
   scene = @scene()
   turn = if scene.phase is :seal_turn {
     @game.move_seal(order.for_seal(scene.position, insists))

@@ -56,3 +56,26 @@ test "the computer has an answer to any play, and every ending can be told and c
   // The computer seal never drowns, and risks a hopeless nap sooner than run out of dives.
   expect endings.has(:drowned) == is_seal and endings.has(:sleepless) == is_seal
 }
+
+fn Session.enter(edit self, line: Str) -> Turn {
+  :move(order, insists) = commands.parse(line) else panic("not a move")
+  @play_order(order, insists)
+}
+
+test "a seal sleeps for the turns that its player typed, in every dive" {
+  set_time_limit(120s)
+  var session = Session.new(5, 1)
+  for _ in 1..=5 {
+    expect session.play_computer().event == :dived
+    for line in ["down", "wait", "down", "wait"] { _ = session.enter(line) }
+
+    for length in 1..=5 {
+      var napping = copy session
+      _ = napping.enter("nap {length}")
+      for _ in 1..length { expect napping.enter("wait").after.phase is :asleep(_) }
+      expect napping.enter("wait").event == :woke
+    }
+
+    _ = session.enter("climb")
+  }
+}
