@@ -1,4 +1,6 @@
 // One game in progress, with the computer's players and the record of its turns.
+part session_secrets
+
 import random { Rng }
 import ./commands { Order }
 import ./computer_seal
@@ -32,9 +34,15 @@ pub fn Session.new(dives: DiveCount, seed: Int) -> Session {
 
 pub fn Session.scene(self) -> Scene { @game.scene }
 
+// The turn is what could be seen before and after, and is the only one that the log has gained.
+spec fn Session.has_recorded(self, was: Session, turn: Turn) -> Bool {
+  turn.before == was.scene() and turn.after == @scene() and @history == was.history + [turn]
+}
+
 // Starts the next dive, or has the computer move for whoever's turn it is.
 pub fn Session.play_computer(edit self) -> Turn {
   claim if @game.is_drowning() { (old @game).is_drowning() }
+  claim @has_recorded(old self, result)
 
   scene = @scene()
   turn = {
@@ -54,6 +62,7 @@ pub fn Session.play_computer(edit self) -> Turn {
 // Makes a person's move for whoever's turn it is.
 pub fn Session.play_order(edit self, order: Order, insists: Bool) -> Turn {
   claim if fails { identical(self, old self) }
+  claim if succeeds { @has_recorded(old self, result) }
 
   // The referee starts the very nap that was ordered, and no other order starts one.
   claim if succeeds and (old self).scene().phase is :seal_turn {

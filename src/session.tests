@@ -58,24 +58,58 @@ test "the computer has an answer to any play, and every ending can be told and c
 }
 
 fn Session.enter(edit self, line: Str) -> Turn {
-  :move(order, insists) = commands.parse(line) else panic("not a move")
-  @play_order(order, insists)
+  {
+    :move(order, insists) = commands.parse(line) else panic("not a move")
+    @play_order(order, insists)
+  } catch _ {
+    panic("the line was refused")
+  }
 }
 
-test "a seal sleeps for the turns that its player typed, in every dive" {
-  set_time_limit(120s)
+// Visits each dive of the longest game, with the seal at depth 2 and to move.
+fn in_every_dive(visit: fn(Session)) {
   var session = Session.new(5, 1)
   for _ in 1..=5 {
     expect session.play_computer().event == :dived
     for line in ["down", "wait", "down", "wait"] { _ = session.enter(line) }
+    visit(session)
+    _ = session.enter("climb")
+  }
+}
 
-    for length in 1..=5 {
+test "a seal sleeps for the turns that its player typed, in every dive" {
+  set_time_limit(120s)
+  in_every_dive(
+    session => for length in 1..=5 {
       var napping = copy session
       _ = napping.enter("nap {length}")
       for _ in 1..length { expect napping.enter("wait").after.phase is :asleep(_) }
       expect napping.enter("wait").event == :woke
     }
+  )
+}
 
-    _ = session.enter("climb")
+// Where the computer shark is after each turn of a nap, and whether it still has its lunge.
+fn shark_path(session: Session, luck: Int, length: Int) -> List<(sea.Cell, Bool)> {
+  var napping = Session { ..session, shark: Shark.new(random.new(luck)) }
+  var path = List<(sea.Cell, Bool)>()
+  _ = napping.enter("nap {length}")
+  while napping.scene().phase is :asleep(_) {
+    now = napping.play_computer().after.position
+    path.push((now.shark, now.has_lunge))
   }
+
+  path
+}
+
+test "the session's shark hunts alike whatever length the seal chose, in every dive" {
+  set_time_limit(120s)
+  in_every_dive(
+    session => for luck in 0..8 {
+      longest = shark_path(session, luck, 5)
+      for length in 1..5 {
+        expect shark_path(session, luck, length) == longest.first_items(length)
+      }
+    }
+  )
 }
