@@ -1,5 +1,6 @@
 import cli
 import io
+import ./game
 import ./play { Role }
 import ./position { DiveCount }
 import ./session { Session }
@@ -20,6 +21,18 @@ const seed_count = 1_000_000
 claim before Session.new(dives, _) {
   any cli.read<Options> returned options { dives == options.dives }
 }
+
+// A person gets the side that they asked for, and isn't told anything first, such as the seed.
+claim before play.run(_, role) {
+  not Console.print called and any cli.read<Options> returned options { role == options.role }
+}
+
+// Trying a move on a copy of the game would give its secret away. So moves are only made by the
+// functions that are proved to keep it.
+claim never uses game.Game.move_seal except [Session.play_computer, Session.play_order]
+claim never uses game.Game.move_shark except [Session.play_computer, Session.play_order]
+claim never uses Session.play_computer except [play.run]
+claim never uses Session.play_order except [play.run]
 
 fn main() -> u8 {
   options = cli.read<Options>("nap") catch e { return cli.report(e) }

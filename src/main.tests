@@ -102,3 +102,13 @@ test "the log is shown on request, and at the end" with scenarios {
     expect game.contains("Log of dive 1: down to 1,") and game.contains("Log of dive 1: down to 2,")
   })
 }
+
+test "the seed is only told on the last line" with scenarios {
+  role = each("seal", "shark", "watch")
+  with_tool(() => {
+    shown =
+      run_command("{role} --dives 1 --seed 987654", input: "look\nlog\nhint\nhelp\nd\nd\n").stdout
+    expect shown.count("987654") == 1
+    expect shown.ends_with("\nTo replay this game: {role} --dives 1 --seed 987654\n")
+  })
+}

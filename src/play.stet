@@ -53,6 +53,10 @@ pub fn run(edit session: Session, role: Role) {
     }
   }
 
+  // The claims below about what's printed would miss any other way of printing.
+  claim never uses Stdout except [Console.print]
+  claim never uses Log
+
   Console.print("A Nap on the Way Down. {role.greeting}")
   if role is not :watch { Console.print("\n{help.trim_end()}") }
   closing = play_to_end(edit session, role)
@@ -61,6 +65,10 @@ pub fn run(edit session: Session, role: Role) {
 
 // Returns the sentence that closes the game.
 fn play_to_end(edit session: Session, role: Role) -> Text {
+  // Between prompts, all that's told is the turn that was just played.
+  claim never uses Console except [announce, ask_for_move]
+  claim before announce(told, _) { last Session.record returned played and told == played }
+
   loop {
     scene = session.scene()
     if scene.phase is :over(ending) { return story.conclude(ending, scene.position) }
@@ -71,16 +79,28 @@ fn play_to_end(edit session: Session, role: Role) -> Text {
       session.play_computer()
     }
 
-    if turn.event is :dived { Console.print("") }
-    if story.tell(turn) is some(text) { Console.print(text) }
-    if role is :watch and turn.event is :fell_asleep {
-      Console.print("\n{board.draw(turn.after)}\n")
-    }
+    announce(turn, role)
   }
+}
+
+fn announce(turn: Turn, role: Role) {
+  if turn.event is :dived { Console.print("") }
+  if story.tell(turn) is some(text) { Console.print(text) }
+  if role is :watch and turn.event is :fell_asleep { Console.print("\n{board.draw(turn.after)}\n") }
 }
 
 // Answers lines until one is a move that's allowed. Returns none if the player leaves.
 fn ask_for_move(edit session: Session) -> Turn? {
+  // All that the player is told is made from what both sides can see.
+  claim before Console.print(text) { is_public_answer(text, old session) }
+
+  // Only a move that's accepted costs a turn. No other line changes anything.
+  claim if succeeds and result is some(turn) {
+    session.has_recorded(old session, turn)
+  } else {
+    identical(session, old session)
+  }
+
   scene = session.scene()
   show(scene)
   loop {
@@ -102,6 +122,18 @@ fn ask_for_move(edit session: Session) -> Turn? {
       }
     }
   }
+}
+
+spec fn is_public_answer(text: Str, session: Session) -> Bool {
+  scene = session.scene()
+  text == prompt(scene)
+    or text == "\n{board.draw(scene)}"
+    or text == board.nap_menu(scene.position)
+    or text == "\n{dive_log.draw(session.history)}\n"
+    or text == hint.advise(session.values, scene)
+    or text == help.trim_end()
+    or Mistake.all.any(mistake => text == mistake.message)
+    or Refusal.all.any(refusal => text == refusal.message)
 }
 
 fn read_command() -> Command {

@@ -35,7 +35,7 @@ pub fn Session.new(dives: DiveCount, seed: Int) -> Session {
 pub fn Session.scene(self) -> Scene { @game.scene }
 
 // The turn is what could be seen before and after, and is the only one that the log has gained.
-spec fn Session.has_recorded(self, was: Session, turn: Turn) -> Bool {
+pub spec fn Session.has_recorded(self, was: Session, turn: Turn) -> Bool {
   turn.before == was.scene() and turn.after == @scene() and @history == was.history + [turn]
 }
 
