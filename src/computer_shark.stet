@@ -8,7 +8,7 @@ import ./values { Values, tie }
 
 // The shark has random numbers of its own. If it drew from the seal's, then what it drew could
 // depend on what the seal had chosen.
-pub type Shark { rng: Rng, plan: Plan = [] }
+pub type Shark { pub readonly rng: Rng, plan: Plan = [] }
 
 pub fn Shark.new(take rng: Rng) -> Shark { Shark { rng } }
 

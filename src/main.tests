@@ -112,3 +112,11 @@ test "the seed is only told on the last line" with scenarios {
     expect shown.ends_with("\nTo replay this game: {role} --dives 1 --seed 987654\n")
   })
 }
+
+test "each game gets a fresh seed, unless one is given" with scenarios {
+  with_tool(() => {
+    last_lines =
+      List.filled_by(3, _ => copy run_command("--dives 1").stdout.cut_text("To replay").1 else "")
+    expect Set.of(last_lines).size > 1
+  })
+}

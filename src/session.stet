@@ -23,6 +23,11 @@ pub type Session {
 pub fn Session.new(dives: DiveCount, seed: Int) -> Session {
   claim result.game == Game.new(dives)
 
+  // The sea and each side have their own luck. A shark with the seal's would know its naps.
+  claim identical(result.sea_rng, random.stream(seed, 0))
+  claim identical(result.seal_rng, random.stream(seed, 1))
+  claim identical(result.shark, Shark.new(random.stream(seed, 2)))
+
   Session {
     values: Values.new(dives),
     game: Game.new(dives),
@@ -43,6 +48,12 @@ pub spec fn Session.has_recorded(self, was: Session, turn: Turn) -> Bool {
 pub fn Session.play_computer(edit self) -> Turn {
   claim if @game.is_drowning() { (old @game).is_drowning() }
   claim @has_recorded(old self, result)
+
+  // Each stream of luck is only touched on its owner's turn.
+  spec was = (old self).scene()
+  claim was.phase is :breathing or identical(@sea_rng, old @sea_rng)
+  claim was.phase is :seal_turn or identical(@seal_rng, old @seal_rng)
+  claim was.is_shark_to_move() or identical(@shark, old @shark)
 
   scene = @scene()
   turn = {

@@ -113,3 +113,40 @@ test "the session's shark hunts alike whatever length the seal chose, in every d
     }
   )
 }
+
+// The first numbers that a stream would give.
+fn draws(rng: Rng) -> List<u64> {
+  var stream = copy rng
+  List.filled_by(100, _ => stream.next())
+}
+
+test "the sea, the seal and the shark share no luck, in one game or between two" {
+  set_time_limit(120s)
+  var numbers = List<u64>()
+  for seed in [0, 1, 2, 3, -1, Int.min_value(), Int.max_value()] {
+    session = Session.new(1, seed)
+    numbers += draws(session.sea_rng) + draws(session.seal_rng) + draws(session.shark.rng)
+  }
+
+  expect Set.of(numbers).size == numbers.size
+}
+
+type Owner = sea | seal | shark
+
+// A seal that drew the same number every time would give its later naps away by its first.
+test "each stream of luck moves on from one draw to the next" {
+  owner = each(Owner.all)
+  first = Session.new(1, 1)
+  var session = copy first, games = List<List<Turn>>()
+  for _ in 0..20 {
+    while session.scene().phase is not :over(_) { _ = session.play_computer() }
+    games.push_unique(session.history)
+    session = match owner {
+      :sea => Session { ..first, sea_rng: session.sea_rng }
+      :seal => Session { ..first, seal_rng: session.seal_rng }
+      :shark => Session { ..first, shark: session.shark }
+    }
+  }
+
+  expect games.size > 1
+}

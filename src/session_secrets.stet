@@ -36,6 +36,19 @@ pub fn computer_keeps_the_secret(edit one: Session, edit other: Session) -> Proo
   )
 }
 
+// The other way round matters too: a nap that was drawn from the shark's luck would be no secret.
+pub fn seal_only_uses_its_own_luck(edit one: Session, edit other: Session) -> ProofOnly<Bool>
+    fails nothing {
+  proved require one.scene().phase is :seal_turn
+  proved require identical(one, Session { ..other, sea_rng: one.sea_rng, shark: one.shark })
+
+  claim result
+
+  _ = one.play_computer()
+  _ = other.play_computer()
+  proof_only(identical(one.game, other.game) and identical(one.seal_rng, other.seal_rng))
+}
+
 // The length that a person gives for a nap goes to the referee, and nowhere else.
 pub fn typed_naps_keep_the_secret(
   edit one: Session,
