@@ -29,6 +29,12 @@ pub data Turn { before: Scene, event: Event, after: Scene }
 
 // The cell that a lunge would strike.
 pub fn Scene.target(self) -> Cell? {
+  claim if @phase is :asleep(nap) and nap.slept < 5 {
+    result == sea.spiral(nap.start.seal, nap.slept + 1)
+  } else {
+    result is none
+  }
+
   :asleep(nap) = @phase else return none
   sea.next_in_spiral(nap.start.seal, nap.slept)
 }

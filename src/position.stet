@@ -49,6 +49,8 @@ pub table rest_from(length: NapLength) -> Size {
   5 => 6
 }
 
+claim every length: NapLength { rest_from(length) == [0, 1, 2, 4, 6][length - 1] }
+
 pub fn Position.before_first_dive(dives: DiveCount) -> Position {
   seal = Cell { column: sea.column_count / 2, depth: 0 }
   shark = Cell { column: 0, depth: shark_start_depth }
@@ -101,6 +103,15 @@ pub fn Position.can_be_caught_napping(self, length: NapLength) -> Bool {
 }
 
 pub fn Position.refuse_seal(self, move: SealMove) -> Refusal? {
+  claim (result is none) == match move {
+    :swim(to) => @air > 0
+      and to.depth > 0
+      and sea.columns_apart(@seal, to) <= 1
+      and (to.depth - @seal.depth).abs() <= 1
+    :nap(length) => @seal.depth >= 2 and length <= @air
+    :climb => @seal.depth > 0
+  }
+
   match move {
     :swim(to) if to.depth == 0 => :not_under_water
     :swim(to) if sea.columns_apart(@seal, to) > 1 or sea.rows_apart(@seal, to) > 1 =>
@@ -115,6 +126,14 @@ pub fn Position.refuse_seal(self, move: SealMove) -> Refusal? {
 
 // `target` is the next cell of the seal's spiral, or none if it has no spiral left to follow.
 pub fn Position.refuse_shark(self, move: SharkMove, target: Cell?) -> Refusal? {
+  claim (result is none) == match move {
+    :swim(to) => to == @shark
+      or (@has_lunge
+        and to.depth > 0
+        and sea.columns_apart(@shark, to) + (to.depth - @shark.depth).abs() == 1)
+    :lunge => @has_lunge and target is some(cell) and sea.is_within_reach(@shark, cell)
+  }
+
   match move {
     :swim(to) if to == @shark => none
     _ if not @has_lunge => :shark_is_spent

@@ -46,6 +46,11 @@ pub table zone_at(depth: Depth) -> Zone {
 
 // The cell that is so many columns to the right and rows down, if that is under water.
 pub fn Cell.shifted(self, right: Int, down: Int) -> Cell? {
+  claim (result is not none) == (1 <= @depth + down <= 7)
+  claim if result is some(to) {
+    to.depth == @depth + down and (@column + right - to.column) % 7 == 0
+  }
+
   depth = @depth + down
   if depth < 1 or depth > floor_depth { return none }
   Cell { column: (@column + right).floor_mod(column_count), depth }
@@ -53,6 +58,9 @@ pub fn Cell.shifted(self, right: Int, down: Int) -> Cell? {
 
 // Counts columns the short way round the ring.
 pub fn columns_apart(a: Cell, b: Cell) -> Int {
+  claim 0 <= result <= 3
+  claim (a.column + result) % 7 == b.column or (b.column + result) % 7 == a.column
+
   gap = (a.column - b.column).abs()
   min(gap, column_count - gap)
 }
@@ -63,6 +71,11 @@ pub fn rows_apart(a: Cell, b: Cell) -> Int { (a.depth - b.depth).abs() }
 pub fn distance(a: Cell, b: Cell) -> Int { columns_apart(a, b) + rows_apart(a, b) }
 
 pub fn is_within_reach(shark: Cell, target: Cell) -> Bool {
+  // Reach is counted across plus up or down, and depends on how deep the target is.
+  claim result
+    == (columns_apart(shark, target) + (shark.depth - target.depth).abs()
+      <= [3, 3, 3, 3, 2, 2, 1, 1][target.depth])
+
   distance(shark, target) <= zone_at(target.depth).reach
 }
 
@@ -79,6 +92,14 @@ pub fn spiral(start: Cell, turns: NapLength) -> Cell {
 // is.
 pub fn next_in_spiral(start: Cell, slept: NapLength) -> Cell? {
   spiral(start, try NapLength.of(slept + 1))
+}
+
+// `spiral` jumps to any turn, and this says what each single turn does.
+pub proof fn spiral_goes_a_step_at_a_time(start: Cell, turn: NapLength) {
+  spec from = if turn == 1 { start } else { spiral(start, turn - 1) }
+  spec to = spiral(start, turn)
+  claim to.column == if from.column == 6 { 0 } else { from.column + 1 }
+  claim to.depth == if turn is 2 | 4 and from.depth < 7 { from.depth + 1 } else { from.depth }
 }
 
 pub proof fn deeper_is_never_easier_to_reach(shallow: Depth, deep: Depth) {
