@@ -109,6 +109,11 @@ pub fn Game.start_dive(edit self, shark_column: Column) -> Turn {
   claim @scene.position.dives == old @scene.position.dives
   claim @scene.position.dive == old @scene.position.dive + 1
 
+  // The seal starts where it surfaced, with a full breath, against a fresh shark.
+  claim @scene.position.seal == old @scene.position.seal and @scene.position.air == 16
+  claim @scene.position.shark == Cell { column: shark_column, depth: 3 }
+    and @scene.position.has_lunge
+
   before = @scene
   @scene = Scene { position: before.position.next_dive(shark_column), phase: :seal_turn }
   Turn { before, event: :dived, after: @scene }
@@ -126,6 +131,22 @@ pub fn Game.move_seal(edit self, move: SealMove) -> Turn {
 
   // A climb ends the dive, and nothing else does. Game's claims say which of the three follows.
   claim if succeeds { (move is :climb) == @scene.has_surfaced() }
+
+  // A turn takes one air, and the climb one for each row. Nothing happens to the shark.
+  spec was = old @scene.position
+  claim @scene.position.shark == was.shark and @scene.position.has_lunge == was.has_lunge
+  claim if succeeds {
+    match move {
+      :swim(to) => result.event is :swam
+        and @scene.position.seal == to
+        and @scene.position.air == was.air - 1
+        and @scene.phase is :shark_turn | :over(:drowned)
+      :nap(_) => result.event is :fell_asleep and @scene.position.air == was.air - 1
+      :climb => result.event is :climbed
+        and @scene.position.seal.column == was.seal.column
+        and @scene.position.air == was.air - was.seal.depth
+    }
+  }
 
   // A nap starts from where the seal is, and is as long as the seal said.
   claim if succeeds and move is :nap(length) {
@@ -193,6 +214,36 @@ pub fn Game.move_shark(edit self, move: SharkMove) -> Turn {
       and was.position.has_lunge
       and was.phase is :asleep(_)
       and sea.is_within_reach(was.position.shark, @scene.position.seal)
+  }
+
+  // The shark goes where it was sent, and only a lunge spends it.
+  claim if succeeds {
+    match move {
+      :swim(to) =>
+        @scene.position.shark == to and @scene.position.has_lunge == was.position.has_lunge
+      :lunge => was.target() == @scene.position.shark and not @scene.position.has_lunge
+    }
+  }
+
+  // It can't touch a seal that is awake, even in the same cell, and waking takes no air.
+  claim if succeeds and was.phase is :shark_turn {
+    @scene.phase is :seal_turn and @scene.position.seal == was.position.seal
+  }
+
+  claim if @scene.phase is :seal_turn | :over(:drowned) { @scene.position.air == was.position.air }
+
+  // The story and the log are told what really happened, including every close call.
+  claim if succeeds {
+    spec wakes = was.phase is :asleep(nap) and nap.slept == @nap_length
+    match result.event {
+      :stalked => was.phase is :shark_turn
+      :slept_on => @scene.phase is :asleep(_) and not was.can_lunge()
+      :slept_near => @scene.phase is :asleep(_) and was.can_lunge()
+      :woke => wakes and move is :swim(_)
+      :dodged => wakes and move is :lunge
+      :caught => @scene.phase is :over(:caught)
+      :dived | :swam | :fell_asleep | :climbed => false
+    }
   }
 
   before = @scene

@@ -75,12 +75,31 @@ pub fn Session.play_order(edit self, order: Order, insists: Bool) -> Turn {
   claim if fails { identical(self, old self) }
   claim if succeeds { @has_recorded(old self, result) }
 
+  // The referee is given the move that was ordered, and no other.
+  spec was = (old self).scene()
+  claim before Game.move_seal(_, move) { order.as_seal_move(was.position.seal) == move }
+  claim before Game.move_shark(_, move) { order.as_shark_move(was.position.shark) == move }
+
+  // Every order that the rules allow is accepted.
+  claim succeeds
+    == if was.phase is :seal_turn {
+      order.as_seal_move(was.position.seal) is some(move)
+        and was.position.refuse_seal(move) is none
+        and (insists or was.position.is_safe(move))
+    } else {
+      order.as_shark_move(was.position.shark) is some(move)
+        and was.position.refuse_shark(move, was.target()) is none
+    }
+
   // The referee starts the very nap that was ordered, and no other order starts one.
-  claim if succeeds and (old self).scene().phase is :seal_turn {
+  claim if succeeds and was.phase is :seal_turn {
     @game.chosen_length() == if order is :nap(length) { some(length) } else { none }
   }
 
-  claim if @game.is_drowning() { insists or (old @game).is_drowning() }
+  // Only the seal's own player can drown it, and only by insisting.
+  claim if @game.is_drowning() and not (old @game).is_drowning() {
+    insists and was.phase is :seal_turn
+  }
 
   scene = @scene()
   turn = if scene.phase is :seal_turn {
