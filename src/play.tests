@@ -40,3 +40,30 @@ test "a person playing the shark is shown the same whatever length the seal chos
     session = after(session, [:climb])
   }
 }
+
+test "a spent shark's player isn't asked for a move until the next dive" {
+  var session = Session.new(2, 1)
+  _ = session.play_computer()
+  for _ in 0..3 {
+    column = session.scene().position.shark.column
+    session = after(session, [down, :stroke((3 - column).sign(), 0)])
+  }
+
+  // The shark is now at D3 with the seal, which feints from B2.
+  session = after(session, [:stroke(-1, -1), wait, :stroke(-1, 0), wait, :nap(1)])
+  shown = transcript(session, :shark, "lunge\n")
+  (_, some(spent)) = shown.cut_text("It is spent for this dive.") else panic("no lunge")
+  (same_dive, some(next_dive)) = spent.cut_text("takes a last breath") else panic("no second dive")
+  expect not same_dive.contains("Shark, your move") and next_dive.contains("Shark, your move")
+}
+
+test "only a nap that the seal has the air to finish can be insisted on" {
+  var session = Session.new(1, 1)
+  _ = session.play_computer()
+  session = after(session, [down, wait, down, wait] + List.filled(20, wait))
+  shown = transcript(session, :seal, "nap 5!\nnap 5\nnap 4\n")
+  expect shown.count(Refusal.out_of_breath.message) == 2
+    and shown.count(Mistake.would_drown.message) == 1
+  expect not shown.contains("falls asleep")
+  expect transcript(session, :seal, "nap 4!\n").contains("falls asleep")
+}

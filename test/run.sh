@@ -22,3 +22,9 @@ grep -q '^The shark wins. The seal is out of dives' out
 # A shark that never lunges can't win.
 yes wait | "$PROGRAM" shark --seed 1 > out
 grep -q '^The seal wins!' out
+
+# Input that can't be read, which here is a folder, isn't taken for the end of input.
+status=0
+"$PROGRAM" --dives 1 < . > out 2> errors || status=$?
+test $status = 2
+grep -q '^nap: ' errors
