@@ -69,6 +69,14 @@ fn play_to_end(edit session: Session, role: Role) -> Text {
   claim never uses Console except [announce, ask_for_move]
   claim before announce(told, _) { last Session.record returned played and told == played }
 
+  // Play only stops when the referee ends the game or the player leaves.
+  claim if succeeds {
+    match session.scene().phase {
+      :over(ending) => result == story.conclude(ending, session.scene().position)
+      else => read_command returned :quit
+    }
+  }
+
   loop {
     scene = session.scene()
     if scene.phase is :over(ending) { return story.conclude(ending, scene.position) }

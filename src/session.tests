@@ -57,6 +57,27 @@ test "the computer has an answer to any play, and every ending can be told and c
   expect endings.has(:drowned) == is_seal and endings.has(:sleepless) == is_seal
 }
 
+test "the computer has an answer in the late dives of longer games too" {
+  set_time_limit(120s)
+  dives = each(3..=5)
+  var session = Session.new(dives, 1), rng = random.new(2)
+  for is_seal in [true, false] {
+    var full_games = 0
+    for _ in 0..200 {
+      session.game = Game.new(dives)
+      session.history.clear()
+      ending = play_at_random(edit session, is_seal, edit rng)
+      expect is_seal or ending is :rested | :caught
+
+      reached = session.scene().position.dive
+      expect dive_log.draw(session.history).count("Log of dive") == reached
+      if reached == dives { full_games += 1 }
+    }
+
+    expect full_games > 0
+  }
+}
+
 fn Session.enter(edit self, line: Str) -> Turn {
   {
     :move(order, insists) = commands.parse(line) else panic("not a move")

@@ -51,6 +51,6 @@ test "more rest or more air never hurts the seal, and nor does a spent shark" {
 }
 
 test "short games are close to fair" {
-  (dives, expected) = each((1, "59"), (2, "53"))
+  (dives, expected) = each((1, "59"), (2, "53"), (3, "46"))
   expect percent(Values.new(dives).surfaced(Position.before_first_dive(dives))) == expected
 }
