@@ -31,6 +31,10 @@ fn Role.has_the_move(self, scene: Scene) -> Bool {
 
 pub fn run(edit session: Session, role: Role) {
   // A person's move is the one on the last line that they typed.
+  claim before commands.parse(text) {
+    last io.read_stdin_line returned some(typed) and text.bytes == typed
+  }
+
   claim before Session.play_order(_, order, insists) {
     last commands.parse returned command and command == :move(order, insists)
   }
@@ -145,10 +149,6 @@ spec fn is_public_answer(text: Str, session: Session) -> Bool {
 }
 
 fn read_command() -> Command {
-  claim before commands.parse(text) {
-    last io.read_stdin_line returned some(typed) and text.bytes == typed
-  }
-
   line = io.read_stdin_line(max_line_bytes) catch io.Error { reason: :too_large, .. } {
     fail Mistake.unknown
   }
