@@ -14,11 +14,13 @@ SPEC.md is a short brief, so these were decided here.
 ## Rules that must always hold
 
 1. A sleeping seal follows its spiral for exactly the turns it chose. Nothing steers it or wakes it,
-   and only being caught cuts a nap short.
+   and only being caught cuts a nap short. A person's seal sleeps for the turns that they typed.
 2. The computer seal never starts a nap that leaves too little air to surface, and never drowns.
-3. The shark, whether the computer or a person, is never told when the seal will wake.
+3. The shark, whether the computer or a person, is never told when the seal will wake. The two
+   sides share no luck, with each other or with the sea.
 4. The seal is only ever caught asleep, by a lunge that was within the shark's reach.
-5. The seal wins only by sleeping enough and getting back to the surface.
+5. The seal wins only by sleeping enough and getting back to the surface. It loses only by being
+   caught, by drowning, or by ending its last dive short of rest.
 6. A line that the game refuses costs no turn and changes nothing.
 
 ## Other rules that a player would notice

@@ -48,21 +48,50 @@ bluff. When it plays itself, the seal wins about 46% of games.
 
 ## What's proved
 
+**Naps**
 - A sleeping seal takes one step along its spiral on each turn, whatever the shark does, and wakes
   after exactly the turns it chose, unless it's caught first.
-- The computer seal never starts a nap that leaves too little air to surface, and never drowns.
-- Naps of different lengths look exactly alike until the shorter one ends. The compiler keeps the
-  length private to the referee, and the computer shark and the screens are given only what's visible.
+- A person's nap is as long as they typed, from the line that was read to the referee. That covers
+  `nap 1` to `nap 5` and `n 1` to `n 5`, with or without `!`. Reading other spellings is only tested.
+- The computer seal never starts a nap that leaves too little air to surface, and never drowns. A
+  person's seal only drowns if they insist.
+
+**The secret**
+- The computer shark's moves and plans don't depend on the length of the nap or on the seal's luck,
+  even on the turn when the seal wakes. This is proved of the session that the program runs.
+- Naps of different lengths look exactly alike until the shorter one ends, and the same moves are
+  refused, for the same reasons.
+- Each board, prompt, hint and log that a person is shown during play is made from what both sides
+  can see, and between prompts they're only told the turn that was just played. That the number and
+  order of those lines give nothing away is only tested, as are the opening and closing lines.
+- The sea, the seal and the shark each start with a different stream of the seed, which only moves on
+  its owner's turn, and the seal's choice doesn't depend on the other two. That the streams share no
+  numbers is only tested. The luck isn't cryptographic, so a program could search for the seed.
+
+**Moves and endings**
+- The spiral's shape, the shark's reach, which strokes are allowed, the air that each move takes, the
+  rest that each nap gives and which turns are close calls are as this page and NOTES.md say.
 - The seal is only caught asleep, by a lunge from within reach.
-- Rest only comes from finished naps, and the seal only wins at the surface, with enough of it.
-- A move that's refused changes nothing.
+- Rest only comes from finished naps, and the seal wins exactly when it surfaces with enough of it.
+- The seal has as many dives as `--dives` asked for. It only runs out after the last, and only
+  drowns with too little air to climb. Play goes on until the game ends, the player leaves or the
+  input can't be read.
+- A person only moves their own side, and the computer only moves it for a spent shark.
+- Once a line has been read as a move, that move is made if the rules allow it. Any other line changes
+  nothing.
+
+The proofs don't say that the program never panics, or that the computer's search ends.
 
 ## What's only tested
 
-- The spiral's shape, the shark's reach, which strokes are allowed and the rest that each nap gives.
-  The proofs take these as the rules.
 - How well the computer plays. Its mixes are checked against every path that the shark could take,
   and its values against positions worked out by hand and thousands of played games.
-- Reading commands, and all that's printed: the board, the outlook of each nap, hints and the log.
+- That the computer has an answer to any play, in random games of 2 to 5 dives.
+- That each game gets a fresh seed, which is only told on the last line, and that each stream of luck
+  moves on after a draw.
+- Reading commands other than naps, the exit codes, and whether what's printed is right: the board,
+  the outlook of each nap, the story, hints and the log.
+
+## What's checked at run time
 
 That the computer's moves are allowed ones is checked on every turn.
