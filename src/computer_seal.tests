@@ -59,3 +59,18 @@ test "the seal climbs when it is rested or has no hope, and sleeps when the shar
   expect strategy(values, Position { ..now, air: 7 }) == :play(:climb)
   expect strategy(values, Position { ..now, has_lunge: false }) == :play(:nap(4))
 }
+
+// A dive gives 8 rest at most, so a seal that climbs with 3 of its 12 has already lost.
+test "the seal takes the nap that it needs, even if its last dive will be just as desperate" {
+  now = Position {
+    ..Position.before_first_dive(3),
+    dive: 2,
+    rest: 3,
+    air: 5,
+    seal: cell("A2"),
+    shark: cell("A4"),
+  }
+
+  var rng = random.new(1)
+  expect choose(Values.new(3), now, edit rng) == :nap(2)
+}
