@@ -1,6 +1,7 @@
 import ./cells { cell }
 import ./computer_shark { Shark }
 import ./game { Ending, Game }
+import ./positions { every_position }
 import ./sea
 
 type Hunter = perfect | aimless | eager
@@ -73,4 +74,60 @@ test "the seal takes the nap that it needs, even if its last dive will be just a
 
   var rng = random.new(1)
   expect choose(Values.new(3), now, edit rng) == :nap(2)
+}
+
+// The most rest that the seal could still get in this dive if the shark left it alone, found by
+// trying every safe move. `known` keeps the answer for each depth and air.
+fn most_rest(now: Position, edit known: Map<(Int, Int), Int>) -> Int {
+  if known.get((now.seal.depth, now.air)) is some(rest) { return rest }
+
+  var most = 0
+  for to in now.safe_swims() { most = max(most, most_rest(now.after_swim(to), edit known)) }
+  for length in 1..=now.longest_safe_nap() {
+    most = max(most, position.rest_from(length) + most_rest(now.after_nap(length), edit known))
+  }
+
+  known[(now.seal.depth, now.air)] = most
+  most
+}
+
+// Whether the seal could win from here against a shark that never lunged.
+fn has_hope(now: Position, edit known: Map<(Int, Int), Int>) -> Bool {
+  in_whole_dive = most_rest(Position.before_first_dive(1), edit known)
+  has_surfaced = now.seal.depth == 0 and now.air < position.full_air
+  in_this_dive = if has_surfaced { 0 } else { most_rest(now, edit known) }
+  now.rest + in_this_dive + (now.dives - now.dive) * in_whole_dive >= now.rest_goal()
+}
+
+// Every move that the seal might make here, however rarely.
+fn possible_moves(values: Values, now: Position) -> List<SealMove> {
+  match strategy(values, now) {
+    :play(move) => [move]
+    :nap(mix) => {
+      var naps = List<SealMove>()
+      for at, odds in mix {
+        if odds > 0.0 { naps.push(:nap(at + 1)) }
+      }
+
+      naps
+    }
+  }
+}
+
+test "the seal never makes a move that throws away its last hope, in any position" {
+  set_time_limit(120s)
+  values = Values.new(position.most_dives)
+  var known = Map<(Int, Int), Int>()
+  for now in every_position(position.most_dives) {
+    if not has_hope(now, edit known) { continue }
+    for move in possible_moves(values, now) {
+      after = match move {
+        :swim(to) => now.after_swim(to)
+        :nap(length) => now.after_nap(length)
+        :climb => now.after_climb()
+      }
+
+      expect has_hope(after, edit known)
+    }
+  }
 }
