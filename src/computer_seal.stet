@@ -2,7 +2,7 @@
 import random { Rng }
 import ./position { Position, SealMove }
 import ./sea
-import ./values { Values, tie }
+import ./values { Values, are_tied }
 
 // The seal either has one best move, or should nap with these odds for each length.
 pub type Strategy = play(SealMove) | nap(List<F64>)
@@ -10,9 +10,9 @@ pub type Strategy = play(SealMove) | nap(List<F64>)
 pub fn strategy(values: Values, now: Position) -> Strategy {
   if now.is_rested() { return :play(:climb) }
 
-  least = values.seal_to_move(now) - tie
+  best = values.seal_to_move(now)
   for (move, chance) in values.plain_moves(now) {
-    if chance >= least { return :play(move) }
+    if are_tied(chance, best) { return :play(move) }
   }
 
   duel = values.nap_duel(now) else panic("a position's value comes from one of its moves")

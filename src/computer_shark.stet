@@ -4,7 +4,7 @@ import ./duel { Plan }
 import ./game { Nap, Scene }
 import ./position { Position, SharkMove }
 import ./sea { Cell }
-import ./values { Values, tie }
+import ./values { Values, are_tied }
 
 // The shark has random numbers of its own. If it drew from the seal's, then what it drew could
 // depend on what the seal had chosen.
@@ -32,10 +32,10 @@ fn pick_plan(values: Values, nap: Nap, edit rng: Rng) -> Plan {
 // The best cell to swim to while the seal is awake. Of equally good ones, it's the nearest to the
 // seal.
 pub fn stalk(values: Values, now: Position) -> Cell {
-  most = values.shark_to_move(now) + tie
+  best = values.shark_to_move(now)
   position.shark_strokes
       .filter_map(((right, down)) => now.shark.shifted(right, down))
-      .filter(shark => values.seal_to_move(Position { ..now, shark }) <= most)
+      .filter(shark => are_tied(values.seal_to_move(Position { ..now, shark }), best))
       .min_by(shark => sea.distance(shark, now.seal))
     else panic("a position's value comes from one of its moves")
 }

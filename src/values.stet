@@ -10,8 +10,11 @@ import ./sea { Cell }
 // decision, but it keeps a seal that is sure to win from dawdling, and a beaten shark trying.
 const haste = 1e-5
 
-// Values that are this close count as equal, so that rounding doesn't decide between two moves.
-pub const tie = 1e-7
+// Chances that differ by less than this share count as equal, so that rounding doesn't decide
+// between two moves. It's a share because a faint chance, however faint, is better than none.
+const tie = 1e-7
+
+pub fn are_tied(one: F64, other: F64) -> Bool { (one - other).abs() <= tie * max(one, other) }
 
 // `chances` is for positions with the seal awake and to move. The sea is a ring, so only the gap
 // between the two columns matters, and the table is filled with the seal in the first column.
