@@ -41,9 +41,12 @@ fn play_at_random(edit session: Session, is_seal: Bool, edit rng: Rng) -> game.E
 }
 
 test "the computer has an answer to any play, and every ending can be told and charted" {
+  set_time_limit(120s)
   is_seal = each(true, false)
   var session = Session.new(2, 1), rng = random.new(2), endings = Set<game.Ending>()
-  for _ in 0..400 {
+
+  // A seal that plays at random only wins about one game in 700.
+  for _ in 0..if is_seal { 5000 } else { 400 } {
     session.game = Game.new(2)
     session.history.clear()
     endings.add(play_at_random(edit session, is_seal, edit rng))
