@@ -120,3 +120,16 @@ test "each game gets a fresh seed, unless one is given" with scenarios {
     expect Set.of(last_lines).size > 1
   })
 }
+
+// Where the shark starts and how long the seal naps narrow the seed down, and the seed gives away
+// every later nap. A million seeds can be tried between two moves.
+test "a fresh seed is one of too many to search" with scenarios {
+  with_tool(() => {
+    seeds = List.filled_by(3, _ => {
+      shown = run_command("--dives 1").stdout
+      shown.trim().cut_last(' ').1?.to_int() else panic("no seed")
+    })
+
+    expect seeds.any(seed => seed > 1 << 56)
+  })
+}
