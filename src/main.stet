@@ -22,6 +22,17 @@ claim before Session.new(dives, _) {
   any cli.read<Options> returned options { dives == options.dives }
 }
 
+// A seed gives away every nap of the computer's seal. So unless the player chose it, it's drawn
+// from more than anyone could search, and all of it is used.
+claim before Session.new(_, seed) {
+  any cli.read<Options> returned options {
+    match options.seed {
+      some(chosen) => seed == chosen
+      none => any Random.below(count) returned drawn { count >= 1 << 62 and seed == drawn }
+    }
+  }
+}
+
 // A person gets the side that they asked for, and isn't told anything first, such as the seed.
 claim before play.run(_, role) {
   not Console.print called and any cli.read<Options> returned options { role == options.role }
