@@ -14,9 +14,6 @@ data Options {
 
 Options is cli.Cli { role as "ROLE", dives as "--dives N", seed as "--seed N" }
 
-// A fresh seed is short, so that it's easy to type again.
-const seed_count = 1_000_000
-
 // The game has as many dives as were asked for.
 claim before Session.new(dives, _) {
   any cli.read<Options> returned options { dives == options.dives }
@@ -47,7 +44,7 @@ claim never uses Session.play_order except [play.run]
 
 fn main() -> u8 {
   options = cli.read<Options>("nap") catch e { return cli.report(e) }
-  seed = options.seed else Random.below(seed_count)
+  seed = options.seed else Random.below(Int.max_value())
   var session = Session.new(options.dives, seed)
   play.run(edit session, options.role) catch e { return io.report(2, "nap: {e}") }
 
