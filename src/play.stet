@@ -106,6 +106,13 @@ fn ask_for_move(edit session: Session) -> Turn? {
   // All that the player is told is made from what both sides can see.
   claim before Console.print(text) { is_public_answer(text, old session) }
 
+  // No move is ignored. Each is put to the referee before another line is read.
+  claim before io.read_stdin_line(_) { has_tried_every_move() }
+  claim has_tried_every_move()
+
+  // The player only leaves if their last line said so.
+  claim if succeeds and result is none { last read_command returned :quit }
+
   // Only a move that's accepted costs a turn. No other line changes anything.
   claim if succeeds and result is some(turn) {
     session.has_recorded(old session, turn)
@@ -136,6 +143,10 @@ fn ask_for_move(edit session: Session) -> Turn? {
   }
 }
 
+spec fn has_tried_every_move() -> Bool {
+  after commands.parse returned :move(_, _) { Session.play_order called }
+}
+
 spec fn is_public_answer(text: Str, session: Session) -> Bool {
   scene = session.scene()
   text == prompt(scene)
@@ -149,6 +160,16 @@ spec fn is_public_answer(text: Str, session: Session) -> Bool {
 }
 
 fn read_command() -> Command {
+  // Any line of text is parsed, and nothing else is taken for a command but the end of input.
+  claim if last io.read_stdin_line returned some(typed) and typed.utf8() is not none {
+    commands.parse.calls.size == 1
+  }
+
+  claim if succeeds {
+    (last commands.parse returned command and result == command)
+      or (last io.read_stdin_line returned none and result is :quit)
+  }
+
   line = io.read_stdin_line(max_line_bytes) catch io.Error { reason: :too_large, .. } {
     fail Mistake.unknown
   }
