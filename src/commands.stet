@@ -17,6 +17,9 @@ pub table Mistake | message: Str {
 }
 
 pub fn parse(line: Str) -> Command {
+  // No spelling of a move drowns the seal by accident.
+  claim if succeeds and result is :move(_, insists) and insists { line.has('!') }
+
   typed = line.trim().lower_ascii()
   words = typed.trim_suffix("!").words().list()
   match words {

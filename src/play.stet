@@ -73,6 +73,12 @@ fn play_to_end(edit session: Session, role: Role) -> Text {
   claim never uses Console except [announce, ask_for_move]
   claim before announce(told, _) { last Session.record returned played and told == played }
 
+  // No turn is tried out on a copy of the session, which would show whether the seal is about to
+  // wake. Each is played for real, and told once.
+  spec turns_before = old session.history.size
+  claim session.history.size == turns_before + Session.record.calls.size
+  claim announce.calls.size == Session.record.calls.size
+
   // Play only stops when the referee ends the game or the player leaves.
   claim if succeeds {
     match session.scene().phase {
@@ -82,6 +88,9 @@ fn play_to_end(edit session: Session, role: Role) -> Text {
   }
 
   loop {
+    invariant session.history.size == turns_before + Session.record.calls.size
+    invariant announce.calls.size == Session.record.calls.size
+
     scene = session.scene()
     if scene.phase is :over(ending) { return story.conclude(ending, scene.position) }
 
