@@ -114,13 +114,17 @@ fn possible_moves(values: Values, now: Position) -> List<SealMove> {
   }
 }
 
-test "the seal never makes a move that throws away its last hope, in any position" {
+test "the seal's moves are allowed, and never throw away its last hope, in any position" {
   set_time_limit(120s)
-  values = Values.new(position.most_dives)
+  dives = each(1..=position.most_dives)
+  values = Values.new(dives)
   var known = Map<(Int, Int), Int>()
-  for now in every_position(position.most_dives) {
+  for now in every_position(dives) {
+    moves = possible_moves(values, now)
+    expect moves.size > 0 and moves.all(move => now.refuse_seal(move) is none)
+
     if not has_hope(now, edit known) { continue }
-    for move in possible_moves(values, now) {
+    for move in moves {
       after = match move {
         :swim(to) => now.after_swim(to)
         :nap(length) => now.after_nap(length)

@@ -1,5 +1,6 @@
 import ./cells { cell }
 import ./game { Event, Game }
+import ./positions { every_position }
 
 // The seal swims straight down and naps. Returns the shark's moves during the nap, and how it
 // ended.
@@ -47,5 +48,44 @@ test "a seal that just takes the nap it needs wins no more often than a perfect 
 
     // The value is 59%, and three standard deviations are 39 games.
     expect escapes < 413 + 39
+  }
+}
+
+// The shark follows this plan against the longest nap that a person could insist on.
+fn expect_plan_is_allowed(values: Values, start: Position, plan: Plan) {
+  var shark = Shark.new(random.new(0)), cell = start.shark
+  for slept in 1..=min(sea.longest_nap, start.air) {
+    now = Position { ..start.after_drift(slept), shark: cell }
+    scene = Scene { position: now, phase: :asleep(Nap { start, slept }) }
+
+    // On the first turn, `choose` would draw a plan of its own.
+    shark.plan = plan
+    move = if slept == 1 and plan.first() is some(first) {
+      first
+    } else {
+      shark.choose(values, scene)
+    }
+
+    expect now.refuse_shark(move, scene.target()) is none
+    :swim(to) = move else return
+    cell = to
+  }
+}
+
+test "the shark's moves are allowed in any position, whichever plan it draws" {
+  set_time_limit(120s)
+  dives = each(1..=position.most_dives)
+  values = Values.new(dives)
+  for now in every_position(dives) {
+    if not now.has_lunge or now.seal.depth == 0 { continue }
+    expect now.refuse_shark(:swim(stalk(values, now)), none) is none
+
+    if now.seal.depth < position.shallowest_nap { continue }
+    if values.nap_duel(now) is some(duel) {
+      expect (duel.plan_mix.sum() - 1.0).abs() < 1e-6
+      for plan in duel.plans { expect_plan_is_allowed(values, now, plan) }
+    } else {
+      expect_plan_is_allowed(values, now, [])
+    }
   }
 }
