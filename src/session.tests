@@ -155,6 +155,18 @@ test "the sea, the seal and the shark share no luck, in one game or between two"
   expect Set.of(numbers).size == numbers.size
 }
 
+// The computer's values, and so its hints, take each column to be as likely as any other.
+test "the shark starts a dive in each column about equally often" {
+  var session = Session.new(1, 1), counts = List.filled(7, 0)
+  for _ in 0..7000 {
+    session.game = Game.new(1)
+    counts[session.play_computer().after.position.shark.column] += 1
+  }
+
+  // Four standard deviations are 117 dives.
+  expect counts.all(count => (count - 1000).abs() < 117)
+}
+
 type Owner = sea | seal | shark
 
 // A seal that drew the same number every time would give its later naps away by its first.

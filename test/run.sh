@@ -28,3 +28,8 @@ status=0
 "$PROGRAM" --dives 1 < . > out 2> errors || status=$?
 test $status = 2
 grep -q '^nap: ' errors
+
+# Nor is output that was lost taken for a game that was shown.
+status=0
+"$PROGRAM" watch --dives 1 > /dev/full 2> errors || status=$?
+test $status = 101
