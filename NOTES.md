@@ -10,6 +10,8 @@ SPEC.md is a short brief, so these were decided here.
   of depth is air. A hunt on the climb would let the shark just wait at the surface.
 - **Does the shark see that the seal is asleep?** Yes, and for how long it has slept. Only the turn
   on which it will wake is secret.
+- **Should a short `--seed` be allowed when a person plays the shark?** It is, so that any game can be
+  replayed. Whoever knows the seed can work out the computer seal's naps.
 
 ## Rules that must always hold
 
@@ -34,7 +36,9 @@ SPEC.md is a short brief, so these were decided here.
 - A move that would drown the seal is refused unless its line ends in `!`. A nap with more turns
   than the seal has air is always refused. A fatal nap runs its course, and the seal drowns on waking.
 - A spent shark can't swim, and its player isn't asked for moves until the next dive.
-- A computer seal that a perfect shark would be sure to catch still tries the nap that it needs.
+- A computer seal that a perfect shark would be sure to catch still tries the naps that it needs. So
+  it never runs out of dives, and a shark can only beat it by catching it.
 - The end of input is the same as `quit`. The exit code is 0 whoever wins, and 2 for a bad option or
-  input that can't be read.
+  input that can't be read. It's 101 if output couldn't be written, and 141 if its pipe was closed.
 - The seed is printed only when the game is over, since it would give away the computer's choices.
+  A fresh one has up to 19 digits, since a shark could search for a short one.

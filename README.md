@@ -54,7 +54,7 @@ bluff. When it plays itself, the seal wins about 46% of games.
 - A person's nap is as long as they typed, from the line that was read to the referee. That covers
   `nap 1` to `nap 5` and `n 1` to `n 5`, with or without `!`. Reading other spellings is only tested.
 - The computer seal never starts a nap that leaves too little air to surface, and never drowns. A
-  person's seal only drowns if they insist.
+  person's seal only drowns if they insist, with a `!` on the line.
 
 **The secret**
 - The computer shark's moves and plans don't depend on the length of the nap or on the seal's luck,
@@ -62,11 +62,14 @@ bluff. When it plays itself, the seal wins about 46% of games.
 - Naps of different lengths look exactly alike until the shorter one ends, and the same moves are
   refused, for the same reasons.
 - Each board, prompt, hint and log that a person is shown during play is made from what both sides
-  can see, and between prompts they're only told the turn that was just played. That the number and
-  order of those lines give nothing away is only tested, as are the opening and closing lines.
+  can see. Between prompts they're only told the turn that was just played, once, and no turn is
+  tried out ahead on a copy of the game. That the whole screen is the same for any length of nap is
+  only tested, as are the opening and closing lines.
 - The sea, the seal and the shark each start with a different stream of the seed, which only moves on
   its owner's turn, and the seal's choice doesn't depend on the other two. That the streams share no
-  numbers is only tested. The luck isn't cryptographic, so a program could search for the seed.
+  numbers is only tested.
+- Without `--seed`, the seed is drawn from at least 2^62, which is too many to search during a game.
+  The luck isn't cryptographic, though, and a short seed of your own is easy to find.
 
 **Moves and endings**
 - The spiral's shape, the shark's reach, which strokes are allowed, the air that each move takes, the
@@ -74,11 +77,11 @@ bluff. When it plays itself, the seal wins about 46% of games.
 - The seal is only caught asleep, by a lunge from within reach.
 - Rest only comes from finished naps, and the seal wins exactly when it surfaces with enough of it.
 - The seal has as many dives as `--dives` asked for. It only runs out after the last, and only
-  drowns with too little air to climb. Play goes on until the game ends, the player leaves or the
-  input can't be read.
+  drowns with too little air to climb. Play goes on until the game ends, a line is read as `quit`, or
+  the input ends or can't be read.
 - A person only moves their own side, and the computer only moves it for a spent shark.
-- Once a line has been read as a move, that move is made if the rules allow it. Any other line changes
-  nothing.
+- Once a line has been read as a move, that move is made if the rules allow it, unless it would drown
+  a seal that didn't insist. Any other line changes nothing.
 
 The proofs don't say that the program never panics, or that the computer's search ends.
 
@@ -86,9 +89,10 @@ The proofs don't say that the program never panics, or that the computer's searc
 
 - How well the computer plays. Its mixes are checked against every path that the shark could take,
   and its values against positions worked out by hand and thousands of played games.
-- That the computer has an answer to any play, in random games of 2 to 5 dives.
-- That each game gets a fresh seed, which is only told on the last line, and that each stream of luck
-  moves on after a draw.
+- That the computer seal never throws away its last hope of winning, in every position.
+- That the computer finds a move, and an allowed one, in every position and in random games.
+- That the shark starts in each column equally often.
+- That the seed is only told on the last line, and that each stream of luck moves on after a draw.
 - Reading commands other than naps, the exit codes, and whether what's printed is right: the board,
   the outlook of each nap, the story, hints and the log.
 
