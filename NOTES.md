@@ -2,43 +2,57 @@
 
 ## Open questions
 
-SPEC.md is a short brief, so these were decided here.
-
-- **May a person start a nap that drowns the seal?** The spec forbids it only to the computer. So a
-  person may, but is warned first and has to confirm.
-- **Can the shark catch a seal that is awake?** No. All of the danger is in the naps, and the price
-  of depth is air. A hunt on the climb would let the shark just wait at the surface.
-- **Does the shark see that the seal is asleep?** Yes, and for how long it has slept. Only the turn
-  on which it will wake is secret.
-- **Should a short `--seed` be allowed when a person plays the shark?** It is, so that any game can be
-  replayed. Whoever knows the seed can work out the computer seal's naps.
+- **What does `hint` tell the shark about a nap where a perfect seal would have swum or climbed?**
+  It takes the nap as given, and tells how long a perfect seal would sleep if it had to nap there. So
+  `A perfect seal would have woken by now.` is never said after the first turn of sleep. The other
+  reading would say it all through such a nap, and give the shark no odds.
 
 ## Rules that must always hold
 
 1. A sleeping seal follows its spiral for exactly the turns it chose. Nothing steers it or wakes it,
    and only being caught cuts a nap short. A person's seal sleeps for the turns that they typed.
-2. The computer seal never starts a nap that leaves too little air to surface, and never drowns.
-3. The shark, whether the computer or a person, is never told when the seal will wake. The two
-   sides share no luck, with each other or with the sea.
+2. At every level, the computer seal never starts a nap that leaves too little air to surface, and
+   never drowns.
+3. At every level, the shark, whether the computer or a person, is never told when the seal will
+   wake. The two sides share no luck, with each other or with the sea.
 4. The seal is only ever caught asleep, by a lunge that was within the shark's reach.
 5. The seal wins only by sleeping enough and getting back to the surface. It loses only by being
    caught, by drowning, or by ending its last dive short of rest.
 6. A line that the game refuses costs no turn and changes nothing.
+7. The level changes only the computer's choices. In the same position, the allowed moves, their
+   results, the board, the outlook and the hint are the same at every level.
 
 ## Other rules that a player would notice
 
 - The spiral goes one column right on every turn, and one row down on every second turn. On the sea
   floor it goes on circling without sinking.
-- Each dive starts where the last one surfaced, with the shark at depth 3 in a random column.
+- Each dive starts where the last one surfaced, with the shark at depth 3 in a random column. A seed
+  gives the same columns at every level.
 - The seal and the shark may share a cell. Only a lunge bites.
+- The shark sees that the seal is asleep, and for how long it has slept.
 - A close call is a lunge that the seal woke in time for, or a turn that it slept through although a
   lunge would have caught it.
 - A move that would drown the seal is refused unless its line ends in `!`. A nap with more turns
   than the seal has air is always refused. A fatal nap runs its course, and the seal drowns on waking.
 - A spent shark can't swim, and its player isn't asked for moves until the next dive.
-- A computer seal that a perfect shark would be sure to catch still tries the naps that it needs. So
+- A perfect seal that a perfect shark would be sure to catch still tries the naps that it needs. So
   it never runs out of dives, and a shark can only beat it by catching it.
+- `--level` is `easy`, `normal` or `perfect`, the default. It sets the computer's side, or both.
+- An easy or normal seal climbs once it's rested. Otherwise it swims straight down to depth 2 (easy)
+  or 3 (normal), and naps until it can't afford a nap of 2, when it climbs. It may run out of dives.
+- An easy seal draws evenly from the lengths 2 to 5 that it can afford. A normal one takes the longest
+  nap of 2 or more whose outlook is safe. With none, it feints half of the time, or draws as easy does.
+- When it may lunge, an easy shark does so one time in six. A normal one never does after the first
+  turn of sleep, and then a quarter, half and three quarters of the time. Otherwise easy swims toward
+  the seal, and normal toward the next cell of its spiral, which is to the right of an awake seal.
+- An easy or normal shark measures the way to its aim as reach is measured, and ties go in the order
+  wait, down, right, left, up. After a fifth turn of sleep, a normal one aims at the seal itself.
+- The first line ends with the level. The replay line is last, and names any level but `perfect`.
+- When a person loses at perfect or normal, the line before the replay line suggests the next level
+  down. Nothing is suggested after a win, a quit, a watched game or a loss at easy.
+- Where a perfect seal would never have slept this long, `hint` says that it would have woken by now.
 - The end of input is the same as `quit`. The exit code is 0 whoever wins, and 2 for a bad option or
   input that can't be read. It's 101 if output couldn't be written, and 141 if its pipe was closed.
 - The seed is printed only when the game is over, since it would give away the computer's choices.
   A fresh one has up to 19 digits, since a shark could search for a short one.
+- A person playing the shark may still give a short `--seed`, so that any game can be replayed.
