@@ -1,10 +1,11 @@
 // The computer's seal.
 import random { Rng }
+import ./level { Level }
 import ./position { Position, SealMove }
-import ./sea
+import ./sea { NapLength }
 import ./values { Values, are_tied }
 
-// The seal either has one best move, or should nap with these odds for each length.
+// A perfect seal either has one best move, or should nap with these odds for each length.
 pub type Strategy = play(SealMove) | nap(List<F64>)
 
 pub fn strategy(values: Values, now: Position) -> Strategy {
@@ -19,14 +20,46 @@ pub fn strategy(values: Values, now: Position) -> Strategy {
   :nap(duel.length_mix)
 }
 
-pub fn choose(values: Values, now: Position, edit rng: Rng) -> SealMove {
+pub fn choose(level: Level, values: Values, now: Position, edit rng: Rng) -> SealMove {
   claim now.is_safe(result)
 
   // A nap leaves at least one air for each row that the seal will have to climb.
   claim if result is :nap(length) { now.air - length >= sea.spiral(now.seal, length).depth }
 
-  match strategy(values, now) {
-    :play(move) => move
-    :nap(mix) => :nap(1 + (rng.weighted(mix) else panic("a mix adds up to 1")))
+  match level {
+    :easy => swim_or_climb(now, nap_depth: 2) else :nap(any_restful_nap(now, edit rng))
+    :normal => swim_or_climb(now, nap_depth: 3) else :nap(wary_nap(now, edit rng))
+    :perfect => match strategy(values, now) {
+      :play(move) => move
+      :nap(mix) => :nap(1 + (rng.weighted(mix) else panic("a mix adds up to 1")))
+    }
   }
+}
+
+const shortest_restful_nap = 2
+
+// What an easy or a normal seal does, or none if it's time to nap.
+fn swim_or_climb(now: Position, nap_depth: sea.Depth) -> SealMove? {
+  if now.is_rested() { return :climb }
+
+  if now.seal.depth < nap_depth
+      and now.seal.shifted(0, 1) is some(below)
+      and now.is_safe(:swim(below)) {
+    return :swim(below)
+  }
+
+  if now.longest_safe_nap() < shortest_restful_nap { :climb } else { none }
+}
+
+fn any_restful_nap(now: Position, edit rng: Rng) -> NapLength {
+  rng.between(shortest_restful_nap, now.longest_safe_nap())
+}
+
+// The longest restful nap whose outlook is safe. If there's none, a coin decides whether to feint.
+fn wary_nap(now: Position, edit rng: Rng) -> NapLength {
+  for length in reverse shortest_restful_nap..=now.longest_safe_nap() {
+    if not now.can_be_caught_napping(length) { return length }
+  }
+
+  if rng.below(2) == 0 { 1 } else { any_restful_nap(now, edit rng) }
 }

@@ -1,3 +1,4 @@
+import ./board
 import ./cells { cell }
 import ./computer_shark { Shark }
 import ./game { Ending, Game }
@@ -33,7 +34,7 @@ fn play(values: Values, dives: position.DiveCount, hunter: Hunter, seed: Int) ->
     _ = match scene.phase {
       :over(ending) => return ending
       :breathing => referee.start_dive(rng.below(7))
-      :seal_turn => referee.move_seal(choose(values, scene.position, edit rng))
+      :seal_turn => referee.move_seal(choose(:perfect, values, scene.position, edit rng))
       :shark_turn | :asleep(_) =>
         referee.move_shark(hunt(hunter, edit shark, values, scene, edit rng))
     }
@@ -73,7 +74,7 @@ test "the seal takes the nap that it needs, even if its last dive will be just a
   }
 
   var rng = random.new(1)
-  expect choose(Values.new(3), now, edit rng) == :nap(2)
+  expect choose(:perfect, Values.new(3), now, edit rng) == :nap(2)
 }
 
 // The most rest that the seal could still get in this dive if the shark left it alone, found by
@@ -133,5 +134,78 @@ test "the seal's moves are allowed, and never throw away its last hope, in any p
 
       expect has_hope(after, edit known)
     }
+  }
+}
+
+fn diving(seal: Str, shark: Str, air: position.Air) -> Position {
+  Position { ..Position.before_first_dive(1), dive: 1, seal: cell(seal), shark: cell(shark), air }
+}
+
+// Expects each length of nap, from 1 to 5, so many times in 24.
+fn expect_naps(level: Level, now: Position, shares: [Int]) {
+  values = Values.new(1)
+  var rng = random.new(1)
+  moves = List.filled_by(24_000, _ => choose(level, values, now, edit rng))
+  for at, share in shares {
+    // Four standard deviations are at most 310 naps.
+    margin = if share is 0 | 24 { 0 } else { 310 }
+    expect (moves.count(move => move == :nap(at + 1)) - 1000 * share).abs() <= margin
+  }
+}
+
+test "an easy seal draws evenly from the restful naps that it can afford, or climbs" {
+  expect_naps(:easy, diving("D2", "E3", air: 14), [0, 6, 6, 6, 6])
+  expect_naps(:easy, Position { ..diving("D2", "E3", air: 14), has_lunge: false }, [0, 6, 6, 6, 6])
+  expect_naps(:easy, diving("D3", "E3", air: 9), [0, 8, 8, 8, 0])
+  expect_naps(:easy, diving("D6", "E3", air: 9), [0, 24, 0, 0, 0])
+
+  var rng = random.new(1)
+  expect choose(:easy, Values.new(1), diving("D6", "E3", air: 8), edit rng) == :climb
+}
+
+test "a normal seal takes the longest safe nap, and feints half of the time if there's none" {
+  hunted = diving("D3", "E3", air: 13)
+  expect_naps(:normal, hunted, [12, 3, 3, 3, 3])
+  expect_naps(:normal, Position { ..hunted, air: 7 }, [12, 6, 6, 0, 0])
+  expect_naps(:normal, Position { ..hunted, has_lunge: false }, [0, 0, 0, 0, 24])
+}
+
+// A slow model of the habits, which reads the outlook that a person would be shown.
+fn habitual_moves(level: Level, now: Position) -> List<SealMove> {
+  if now.rest >= 4 * now.dives { return [:climb] }
+
+  depth = now.seal.depth
+  if depth < 2 or (depth < 3 and level is :normal) {
+    would_drown = now.air - 1 < depth + 1
+    return if would_drown { [:climb] } else { [:swim(sea.Cell { ..now.seal, depth: depth + 1 })] }
+  }
+
+  menu = board.nap_menu(now)
+  outlooks = menu.lines()[2].words().list()
+  affordable = [2, 3, 4, 5].filter(length => outlooks[length] != "drown")
+  if affordable.is_empty() { return [:climb] }
+
+  naps = affordable.map(length => SealMove.nap(length))
+  if level is :easy { return naps }
+  if affordable.last_where(length => outlooks[length] == "safe") is some(safe) {
+    return [:nap(safe)]
+  }
+
+  naps + [SealMove.nap(1)]
+}
+
+test "easy and normal seals follow their habits in any position, with allowed and safe moves" {
+  set_time_limit(120s)
+  level = each(Level.easy, Level.normal)
+  values = Values.new(2)
+  var rng = random.new(1)
+  for now in every_position(2) {
+    // The rarest move is made one time in eight, so 200 draws all but surely find it.
+    var moves = List<SealMove>()
+    for _ in 0..200 { moves.push_unique(choose(level, values, now, edit rng)) }
+
+    expected = habitual_moves(level, now)
+    expect moves.size == expected.size and moves.all(move => expected.has(move))
+    expect moves.all(move => now.refuse_seal(move) is none and now.is_safe(move))
   }
 }

@@ -59,7 +59,8 @@ pub fn Session.play_computer(edit self) -> Turn {
   turn = {
     match scene.phase {
       :breathing => @game.start_dive(@sea_rng.below(sea.column_count))
-      :seal_turn => @game.move_seal(computer_seal.choose(@values, scene.position, edit @seal_rng))
+      :seal_turn =>
+        @game.move_seal(computer_seal.choose(:perfect, @values, scene.position, edit @seal_rng))
       :shark_turn | :asleep(_) => @game.move_shark(@shark.choose(@values, scene))
       :over(_) => panic("the game is over")
     }
