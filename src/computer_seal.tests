@@ -15,7 +15,7 @@ fn hunt(
   scene: game.Scene,
   edit rng: Rng,
 ) -> position.SharkMove {
-  if hunter is :perfect { return shark.choose(values, scene) }
+  if hunter is :perfect { return shark.choose(:perfect, values, scene) }
   if scene.can_lunge() and (hunter is :eager or rng.chance(0.5)) { return :lunge }
 
   var cells =

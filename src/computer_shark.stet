@@ -2,6 +2,7 @@
 import random { Rng }
 import ./duel { Plan }
 import ./game { Nap, Scene }
+import ./level { Level }
 import ./position { Position, SharkMove }
 import ./sea { Cell }
 import ./values { Values, are_tied }
@@ -12,10 +13,44 @@ pub type Shark { pub readonly rng: Rng, plan: Plan = [] }
 
 pub fn Shark.new(take rng: Rng) -> Shark { Shark { rng } }
 
-// This has to be asked on every turn of a nap, since it picks its plan on the first.
-pub fn Shark.choose(edit self, values: Values, scene: Scene) -> SharkMove {
+// This has to be asked on every turn of a nap, since a perfect shark picks its plan on the first.
+pub fn Shark.choose(edit self, level: Level, values: Values, scene: Scene) -> SharkMove {
   now = scene.position
   if not now.has_lunge { return :swim(now.shark) }
+
+  match level {
+    :easy => chase(scene, edit @rng)
+    :normal => head_off(scene, edit @rng)
+    :perfect => @play_perfectly(values, scene)
+  }
+}
+
+fn chase(scene: Scene, edit rng: Rng) -> SharkMove {
+  if scene.can_lunge() and rng.below(6) == 0 { return :lunge }
+  :swim(stroke_toward(scene.position.shark, scene.position.seal))
+}
+
+fn head_off(scene: Scene, edit rng: Rng) -> SharkMove {
+  now = scene.position
+  :asleep(nap) = scene.phase else return :swim(stroke_toward(now.shark, sea.spiral(now.seal, 1)))
+
+  // Each turn of sleep after the first adds a quarter to the odds of a lunge.
+  if scene.can_lunge() and rng.below(4) < nap.slept - 1 { return :lunge }
+  :swim(stroke_toward(now.shark, scene.target() else now.seal))
+}
+
+// Wait, down, right, left and up. A perfect shark breaks its ties in another order.
+const strokes_by_habit = [(0, 0), (0, 1), (1, 0), (-1, 0), (0, -1)]
+
+fn stroke_toward(shark: Cell, aim: Cell) -> Cell {
+  strokes_by_habit
+      .filter_map(((right, down)) => shark.shifted(right, down))
+      .min_by(to => sea.distance(to, aim))
+    else panic("the shark can always wait")
+}
+
+fn Shark.play_perfectly(edit self, values: Values, scene: Scene) -> SharkMove {
+  now = scene.position
   :asleep(nap) = scene.phase else return :swim(stalk(values, now))
 
   if nap.slept == 1 { @plan = pick_plan(values, nap, edit @rng) }

@@ -61,7 +61,7 @@ pub fn Session.play_computer(edit self) -> Turn {
       :breathing => @game.start_dive(@sea_rng.below(sea.column_count))
       :seal_turn =>
         @game.move_seal(computer_seal.choose(:perfect, @values, scene.position, edit @seal_rng))
-      :shark_turn | :asleep(_) => @game.move_shark(@shark.choose(@values, scene))
+      :shark_turn | :asleep(_) => @game.move_shark(@shark.choose(:perfect, @values, scene))
       :over(_) => panic("the game is over")
     }
   } catch _ {
