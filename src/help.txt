@@ -16,5 +16,5 @@ The seal must get enough rest and surface before its dives run out. The shark mu
   climb                   surface and end the dive, as the seal
   lunge                   strike, as the shark
   log                     chart the depth, rest and close calls so far
-  hint                    ask how the computer values the position
+  hint                    ask how a perfect player values the position
   look, help, quit        show the sea again, show this, or leave the game

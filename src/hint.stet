@@ -1,4 +1,4 @@
-// Shows a player how the computer values the position. It works from the Scene alone, so it tells
+// Gives a player perfect advice, whatever the level. It works from the Scene alone, so it tells
 // the shark nothing that the shark couldn't have worked out.
 import ./computer_seal
 import ./computer_shark
@@ -16,14 +16,16 @@ pub fn advise(values: Values, scene: Scene) -> Text {
         :nap(mix) => nap_odds(mix)
       }
 
-      "The seal's chance is {percent(values.seal_to_move(now))}. The computer would {advice}."
+      "The seal's chance is {percent(values.seal_to_move(now))}. A perfect player would {advice}."
     }
     :shark_turn => {
       chance = percent(1.0 - values.shark_to_move(now))
-      "The shark's chance is {chance}. The computer would swim to {computer_shark.stalk(values, now)}."
+      "The shark's chance is {chance}. A perfect player would swim to {computer_shark.stalk(values, now)}."
     }
-    :asleep(nap) =>
-      "A perfect seal would sleep on {percent(odds_of_sleeping_on(values, nap))} of the time."
+    :asleep(nap) => {
+      odds = odds_of_sleeping_on(values, nap) else return "A perfect seal would have woken by now."
+      "A perfect seal would sleep on {percent(odds)} of the time."
+    }
     :breathing | :over(_) => panic("nobody has a move to make")
   }
 }
@@ -38,11 +40,13 @@ fn nap_odds(mix: [F64]) -> Text {
   choices.join(" or ")
 }
 
-fn odds_of_sleeping_on(values: Values, nap: Nap) -> F64 {
+// Returns none if a perfect seal that took this nap would never have slept this long.
+fn odds_of_sleeping_on(values: Values, nap: Nap) -> F64? {
   duel =
     values.nap_duel(nap.start) else panic("the shark is only asked about a nap that it can hunt")
   longer = duel.length_mix[nap.slept..].sum()
-  longer / (longer + duel.length_mix[nap.slept - 1])
+  at_least_this_long = longer + duel.length_mix[nap.slept - 1]
+  if at_least_this_long > 0.0 { longer / at_least_this_long } else { none }
 }
 
 fn percent(chance: F64) -> Text { "{(chance * 100.0).to_fixed(0)}%" }

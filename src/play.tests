@@ -24,14 +24,18 @@ const prying = "look\nhint\nlog\nhelp\ndl\na0\nnap 2\nwhen\n"
 test "a person playing the shark is shown the same whatever length the seal chose, in every dive" {
   set_time_limit(120s)
   var session = Session.new(5, 1)
-  for _ in 1..=5 {
+  for dive in 1..=5 {
     _ = session.play_computer()
     session = after(session, [down, wait, down, wait])
 
     for slept in 1..5 {
       typed = "{prying}wait\n".repeat(slept - 1) + prying
       longest = transcript(after(session, [:nap(5)]), :shark, typed)
-      expect longest.count("A perfect seal would sleep on") == slept
+
+      // With no rest by the fourth dive the seal has no hope, and a perfect one wouldn't sleep on.
+      with_odds = if dive < 4 { slept } else { 1 }
+      expect longest.count("A perfect seal would sleep on") == with_odds
+      expect longest.count("A perfect seal would have woken by now.") == slept - with_odds
       for length in slept..5 {
         expect transcript(after(session, [:nap(length)]), :shark, typed) == longest
       }
