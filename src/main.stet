@@ -1,27 +1,31 @@
 import cli
 import io
 import ./game
+import ./level { Level }
 import ./play { Role }
 import ./position { DiveCount }
 import ./session { Session }
 
 // A Nap on the Way Down: a seal must sleep to win, and a shark must guess when it will wake.
 data Options {
-  role: Role = :seal,    // play the seal or the shark, or watch the computer play both
-  dives: DiveCount = 3,  // how many dives the seal has, needing 4 rest for each
-  seed: Int?,            // replay the computer's luck from an earlier game
+  role: Role = :seal,       // play the seal or the shark, or watch the computer play both
+  dives: DiveCount = 3,     // how many dives the seal has, needing 4 rest for each
+  seed: Int?,               // replay the computer's luck from an earlier game
+  level: Level = :perfect,  // how well the computer plays
 }
 
-Options is cli.Cli { role as "ROLE", dives as "--dives N", seed as "--seed N" }
+Options is cli.Cli {
+  role as "ROLE", dives as "--dives N", seed as "--seed N", level as "--level"
+}
 
-// The game has as many dives as were asked for.
-claim before Session.new(dives, _) {
-  any cli.read<Options> returned options { dives == options.dives }
+// The game has as many dives as were asked for, and the level that was asked for.
+claim before Session.new(dives, _, level) {
+  any cli.read<Options> returned options { dives == options.dives and level == options.level }
 }
 
 // A seed gives away every nap of the computer's seal. So unless the player chose it, it's drawn
 // from more than anyone could search, and all of it is used.
-claim before Session.new(_, seed) {
+claim before Session.new(_, seed, _) {
   any cli.read<Options> returned options {
     match options.seed {
       some(chosen) => seed == chosen
@@ -45,10 +49,15 @@ claim never uses Session.play_order except [play.run]
 fn main() -> u8 {
   options = cli.read<Options>("nap") catch e { return cli.report(e) }
   seed = options.seed else Random.below(Int.max_value())
-  var session = Session.new(options.dives, seed)
+  var session = Session.new(options.dives, seed, options.level)
   play.run(edit session, options.role) catch e { return io.report(2, "nap: {e}") }
 
   // This comes last, since it would give away the computer's choices.
-  Console.print("To replay this game: {options.role.name} --dives {options.dives} --seed {seed}")
+  Console.print("To replay this game: {options.to_replay(seed)}")
   0
+}
+
+fn Options.to_replay(self, seed: Int) -> Text {
+  words = "{@role.name} --dives {@dives} --seed {seed}"
+  if @level is :perfect { words } else { "{words} --level {@level.name}" }
 }

@@ -1,6 +1,9 @@
 // These tests run the real main on a simulated machine.
 import server/scenarios { run_command }
 
+// What this game printed before there were levels.
+const watched_before_levels: Str = embed "golden/watch-5-dives-seed-1997.txt"
+
 fn with_tool(scene: fn()) { scenarios.run(main, autostart: false, scene) }
 
 test "the computer plays itself to the end, and the seed replays the game" with scenarios {
@@ -15,6 +18,14 @@ test "the computer plays itself to the end, and the seed replays the game" with 
 test "a bad option is refused" with scenarios {
   with_tool(() => {
     expect run_command(each("whale", "--dives 0", "--dives 6", "--seed x")).exit_code == 2
+  })
+}
+
+test "an unknown level starts no game" with scenarios {
+  level = each("hard", "Easy", "e", "0", "")
+  with_tool(() => {
+    result = run_command("--level {level}".trim())
+    expect result.exit_code == 2 and result.stdout == ""
   })
 }
 
@@ -131,5 +142,113 @@ test "a fresh seed is one of too many to search" with scenarios {
     })
 
     expect seeds.any(seed => seed > 1 << 56)
+  })
+}
+
+test "perfect is the default level, and plays as the computer did before there were levels"
+    with scenarios {
+  set_time_limit(120s)
+  option = each("", " --level perfect")
+  with_tool(() => {
+    expect run_command("watch --dives 5 --seed 1997{option}").stdout
+      == watched_before_levels.replace("both sides.\n", "both sides. Level: perfect.\n")
+  })
+}
+
+// Plays one dive with the shark starting at E3, and returns all that was printed.
+fn play_at(level: Level, role: Str, lines: [Str]) -> Text {
+  result = run_command("{role} --level {level.name} --dives 1 --seed 7", input: lines.join("\n"))
+  expect result.exit_code == 0 and result.stderr == ""
+  result.stdout
+}
+
+// The lines that tell what happened.
+fn story_of(shown: Str) -> List<Str> {
+  (_, some(game)) = shown.cut_text("The shark is cruising at E3.\n") else panic("no dive")
+  game.lines().filter(line => line.starts_with("The "))
+}
+
+test "an easy shark trails a sleeper, and never gets in reach" with scenarios {
+  with_tool(() => {
+    shown = play_at(:easy, "seal", ["down", "down", "down", "nap 4", "climb"])
+    expect shown.starts_with("A Nap on the Way Down. You are the seal. Level: easy.\n")
+    expect shown.ends_with("\nTo replay this game: seal --dives 1 --seed 7 --level easy\n")
+    expect story_of(shown) == [
+      "The seal swims to D1.",
+      "The shark swims to D3.",
+      "The seal swims to D2.",
+      "The shark swims to D2.",
+      "The seal swims to D3.",
+      "The shark swims to D3.",
+      "The seal falls asleep, and drifts to E3.",
+      "The shark swims to E3. The seal sleeps on, and drifts to F4.",
+      "The shark swims to E4. The seal sleeps on, and drifts to G4.",
+      "The shark swims to F4. The seal sleeps on, and drifts to A5.",
+      "The shark swims to F5. The seal wakes after 4 turns, with +4 rest.",
+      "The seal climbs from A5, and surfaces with 4 air to spare.",
+      "The seal wins! It hauls out on the beach, with 4 rest.",
+    ]
+  })
+}
+
+test "a normal shark keeps ahead of the seal, and doesn't lunge at a feint" with scenarios {
+  with_tool(() => {
+    shown = play_at(:normal, "seal", ["down", "down", "nap 1", "climb"])
+    expect shown.ends_with("\nTo replay this game: seal --dives 1 --seed 7 --level normal\n")
+    expect story_of(shown) == [
+      "The seal swims to D1.",
+      "The shark swims to E2.",
+      "The seal swims to D2.",
+      "The shark waits at E2.",
+      "The seal falls asleep, and drifts to E2.",
+      "The shark swims to E3. The seal wakes after a one-turn feint.",
+      "The seal climbs from E2, and surfaces with 11 air to spare.",
+      "The shark wins. The seal is out of dives, with only 0 of the 4 rest that it needed.",
+    ]
+  })
+}
+
+test "a normal seal takes a long nap when the shark is far off" with scenarios {
+  with_tool(() => {
+    shown = play_at(:normal, "shark", ["up", "up", "wait\n".repeat(6)])
+    expect shown.starts_with("A Nap on the Way Down. You are the shark. Level: normal.\n")
+    expect story_of(shown) == [
+      "The seal swims to D1.",
+      "The shark swims to E2.",
+      "The seal swims to D2.",
+      "The shark swims to E1.",
+      "The seal swims to D3.",
+      "The shark waits at E1.",
+      "The seal falls asleep, and drifts to E3.",
+      "The shark waits at E1. The seal sleeps on, and drifts to F4.",
+      "The shark waits at E1. The seal sleeps on, and drifts to G4.",
+      "The shark waits at E1. The seal sleeps on, and drifts to A5.",
+      "The shark waits at E1. The seal sleeps on, and drifts to B5.",
+      "The shark waits at E1. The seal wakes after 5 turns, with +6 rest.",
+      "The seal climbs from B5, and surfaces with 3 air to spare.",
+      "The seal wins! It hauls out on the beach, with 6 rest.",
+    ]
+  })
+}
+
+test "an easy seal naps beside the shark, and is caught" with scenarios {
+  with_tool(() => {
+    expect story_of(play_at(:easy, "shark", ["wait", "wait", "lunge"])) == [
+      "The seal swims to D1.",
+      "The shark waits at E3.",
+      "The seal swims to D2.",
+      "The shark waits at E3.",
+      "The seal falls asleep, and drifts to E2.",
+      "The shark lunges at F3, and the seal drifts into its jaws.",
+      "The shark wins. It caught the seal napping, with 0 of the 4 rest that it needed.",
+    ]
+  })
+}
+
+test "a hint gives perfect advice at every level" with scenarios {
+  level = each(Level.all)
+  with_tool(() => {
+    expect play_at(level, "shark", ["hint"])
+      .contains("\nThe shark's chance is 40%. A perfect player would swim to D3.\n")
   })
 }

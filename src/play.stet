@@ -61,7 +61,7 @@ pub fn run(edit session: Session, role: Role) {
   claim never uses Stdout except [Console.print]
   claim never uses Log
 
-  Console.print("A Nap on the Way Down. {role.greeting}")
+  Console.print("A Nap on the Way Down. {role.greeting} Level: {session.level.name}.")
   if role is not :watch { Console.print("\n{help.trim_end()}") }
   closing = play_to_end(edit session, role)
   Console.print("\n{dive_log.draw(session.history)}\n\n{closing}")

@@ -1,5 +1,6 @@
 import system { FakeStdin, FakeStdout }
 import ./commands { Order }
+import ./level { Level }
 
 // All that's printed for a person who takes over this session and types these lines.
 fn transcript(session: Session, role: Role, typed: Str) -> Text {
@@ -23,7 +24,7 @@ const prying = "look\nhint\nlog\nhelp\ndl\na0\nnap 2\nwhen\n"
 
 test "a person playing the shark is shown the same whatever length the seal chose, in every dive" {
   set_time_limit(120s)
-  var session = Session.new(5, 1)
+  var session = Session.new(5, 1, each(Level.all))
   for dive in 1..=5 {
     _ = session.play_computer()
     session = after(session, [down, wait, down, wait])
@@ -46,7 +47,7 @@ test "a person playing the shark is shown the same whatever length the seal chos
 }
 
 test "a spent shark's player isn't asked for a move until the next dive" {
-  var session = Session.new(2, 1)
+  var session = Session.new(2, 1, :perfect)
   _ = session.play_computer()
   for _ in 0..3 {
     column = session.scene().position.shark.column
@@ -62,7 +63,7 @@ test "a spent shark's player isn't asked for a move until the next dive" {
 }
 
 test "only a nap that the seal has the air to finish can be insisted on" {
-  var session = Session.new(1, 1)
+  var session = Session.new(1, 1, :perfect)
   _ = session.play_computer()
   session = after(session, [down, wait, down, wait] + List.filled(20, wait))
   shown = transcript(session, :seal, "nap 5!\nnap 5\nnap 4\n")

@@ -6,11 +6,13 @@ import ./commands { Order }
 import ./computer_seal
 import ./computer_shark { Shark }
 import ./game { Game, Scene, Turn }
+import ./level { Level }
 import ./position { DiveCount }
 import ./sea
 import ./values { Values }
 
 pub type Session {
+  pub readonly level: Level,
   pub readonly values: Values,
   pub readonly history: List<Turn> = [],
   game: Game,
@@ -19,9 +21,9 @@ pub type Session {
   shark: Shark,
 }
 
-// The same seed and the same moves always give the same game.
-pub fn Session.new(dives: DiveCount, seed: Int) -> Session {
-  claim result.game == Game.new(dives)
+// The same seed, level and moves always give the same game.
+pub fn Session.new(dives: DiveCount, seed: Int, level: Level) -> Session {
+  claim result.game == Game.new(dives) and result.level == level
 
   // The sea and each side have their own luck. A shark with the seal's would know its naps.
   claim identical(result.sea_rng, random.stream(seed, 0))
@@ -29,6 +31,7 @@ pub fn Session.new(dives: DiveCount, seed: Int) -> Session {
   claim identical(result.shark, Shark.new(random.stream(seed, 2)))
 
   Session {
+    level,
     values: Values.new(dives),
     game: Game.new(dives),
     sea_rng: random.stream(seed, 0),
@@ -60,8 +63,8 @@ pub fn Session.play_computer(edit self) -> Turn {
     match scene.phase {
       :breathing => @game.start_dive(@sea_rng.below(sea.column_count))
       :seal_turn =>
-        @game.move_seal(computer_seal.choose(:perfect, @values, scene.position, edit @seal_rng))
-      :shark_turn | :asleep(_) => @game.move_shark(@shark.choose(:perfect, @values, scene))
+        @game.move_seal(computer_seal.choose(@level, @values, scene.position, edit @seal_rng))
+      :shark_turn | :asleep(_) => @game.move_shark(@shark.choose(@level, @values, scene))
       :over(_) => panic("the game is over")
     }
   } catch _ {

@@ -43,7 +43,7 @@ fn play_at_random(edit session: Session, is_seal: Bool, edit rng: Rng) -> game.E
 test "the computer has an answer to any play, and every ending can be told and charted" {
   set_time_limit(120s)
   is_seal = each(true, false)
-  var session = Session.new(2, 1), rng = random.new(2), endings = Set<game.Ending>()
+  var session = Session.new(2, 1, :perfect), rng = random.new(2), endings = Set<game.Ending>()
 
   // A seal that plays at random only wins about one game in 700.
   for _ in 0..if is_seal { 5000 } else { 400 } {
@@ -63,7 +63,7 @@ test "the computer has an answer to any play, and every ending can be told and c
 test "the computer has an answer in the late dives of longer games too" {
   set_time_limit(120s)
   dives = each(3..=5)
-  var session = Session.new(dives, 1), rng = random.new(2)
+  var session = Session.new(dives, 1, :perfect), rng = random.new(2)
   for is_seal in [true, false] {
     var full_games = 0
     for _ in 0..200 {
@@ -90,9 +90,9 @@ fn Session.enter(edit self, line: Str) -> Turn {
   }
 }
 
-// Visits each dive of the longest game, with the seal at depth 2 and to move.
+// Visits each dive of the longest game at each level, with the seal at depth 2 and to move.
 fn in_every_dive(visit: fn(Session)) {
-  var session = Session.new(5, 1)
+  var session = Session.new(5, 1, each(Level.all))
   for _ in 1..=5 {
     expect session.play_computer().event == :dived
     for line in ["down", "wait", "down", "wait"] { _ = session.enter(line) }
@@ -148,7 +148,7 @@ test "the sea, the seal and the shark share no luck, in one game or between two"
   set_time_limit(120s)
   var numbers = List<u64>()
   for seed in [0, 1, 2, 3, -1, Int.min_value(), Int.max_value()] {
-    session = Session.new(1, seed)
+    session = Session.new(1, seed, :perfect)
     numbers += draws(session.sea_rng) + draws(session.seal_rng) + draws(session.shark.rng)
   }
 
@@ -157,7 +157,7 @@ test "the sea, the seal and the shark share no luck, in one game or between two"
 
 // The computer's values, and so its hints, take each column to be as likely as any other.
 test "the shark starts a dive in each column about equally often" {
-  var session = Session.new(1, 1), counts = List.filled(7, 0)
+  var session = Session.new(1, 1, :perfect), counts = List.filled(7, 0)
   for _ in 0..7000 {
     session.game = Game.new(1)
     counts[session.play_computer().after.position.shark.column] += 1
@@ -172,7 +172,7 @@ type Owner = sea | seal | shark
 // A seal that drew the same number every time would give its later naps away by its first.
 test "each stream of luck moves on from one draw to the next" {
   owner = each(Owner.all)
-  first = Session.new(1, 1)
+  first = Session.new(1, 1, each(Level.all))
   var session = copy first, games = List<List<Turn>>()
   for _ in 0..20 {
     while session.scene().phase is not :over(_) { _ = session.play_computer() }
