@@ -1,2 +1,6 @@
 // How well the computer plays. The gentler levels follow habits that a person can learn.
-pub type Level = easy | normal | perfect
+pub table Level | easier: Level? {
+  easy          | none
+  normal        | :easy
+  perfect       | :normal
+}

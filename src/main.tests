@@ -194,7 +194,10 @@ test "an easy shark trails a sleeper, and never gets in reach" with scenarios {
 test "a normal shark keeps ahead of the seal, and doesn't lunge at a feint" with scenarios {
   with_tool(() => {
     shown = play_at(:normal, "seal", ["down", "down", "nap 1", "climb"])
-    expect shown.ends_with("\nTo replay this game: seal --dives 1 --seed 7 --level normal\n")
+    expect shown.lines().last_items(2) == [
+      "For an easier game, try --level easy.",
+      "To replay this game: seal --dives 1 --seed 7 --level normal",
+    ]
     expect story_of(shown) == [
       "The seal swims to D1.",
       "The shark swims to E2.",

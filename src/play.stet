@@ -3,7 +3,7 @@ import io
 import ./board
 import ./commands { Command, Mistake }
 import ./dive_log
-import ./game { Scene, Turn }
+import ./game { Ending, Scene, Turn }
 import ./hint
 import ./position { Refusal }
 import ./session { Session }
@@ -26,6 +26,13 @@ fn Role.has_the_move(self, scene: Scene) -> Bool {
     :seal => scene.phase is :seal_turn
     :shark => scene.is_shark_to_move() and scene.position.has_lunge
     :watch => false
+  }
+}
+
+fn Role.loses(self, ending: Ending) -> Bool {
+  match ending {
+    :rested => self is :shark
+    :sleepless | :caught | :drowned => self is :seal
   }
 }
 
@@ -65,6 +72,12 @@ pub fn run(edit session: Session, role: Role) {
   if role is not :watch { Console.print("\n{help.trim_end()}") }
   closing = play_to_end(edit session, role)
   Console.print("\n{dive_log.draw(session.history)}\n\n{closing}")
+
+  if session.scene().phase is :over(ending)
+      and role.loses(ending)
+      and session.level.easier is some(easier) {
+    Console.print("For an easier game, try --level {easier.name}.")
+  }
 }
 
 // Returns the sentence that closes the game.

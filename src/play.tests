@@ -72,3 +72,46 @@ test "only a nap that the seal has the air to finish can be insisted on" {
   expect not shown.contains("falls asleep")
   expect transcript(session, :seal, "nap 4!\n").contains("falls asleep")
 }
+
+test "an easier level is suggested last, and only to a person who lost" {
+  set_time_limit(120s)
+  (level, suggestion) = each<(Level, Text?)>(
+    (Level.easy, none),
+    (Level.normal, "For an easier game, try --level easy."),
+    (Level.perfect, "For an easier game, try --level normal."),
+  )
+
+  players: List<(Role, Text)> = [
+    (:seal, "d\nd\nd\nnap 4\nclimb"),
+    (:seal, "d\nd\nnap 5\nclimb"),
+    (:seal, "d\nclimb"),
+    (:seal, "d\n" + "w!\n".repeat(16)),
+    (:seal, "quit"),
+    (:shark, "wait\n".repeat(20)),
+    (:shark, "wait\nlunge\n".repeat(20)),
+    (:shark, "d\nd\nr\nlunge\n".repeat(20)),
+    (:shark, "quit"),
+    (:watch, ""),
+  ]
+
+  var outcomes = Set<(Role, Text)>()
+  for seed in 0..12 {
+    session = Session.new(1, seed, level)
+    for (role, typed) in players {
+      shown = transcript(session, role, typed)
+      outcome = ["seal wins", "shark wins", "unfinished"].first_where(it => shown.contains(it))
+        else panic("no closing line")
+      outcomes.add((role, outcome))
+
+      has_lost = (role, outcome) is (:seal, "shark wins") | (:shark, "seal wins")
+      if has_lost and suggestion is some(line) {
+        expect shown.ends_with(".\n{line}\n") and shown.count("For an easier") == 1
+      } else {
+        expect not shown.contains("For an easier")
+      }
+    }
+  }
+
+  // Each side has won, lost and quit, and each has won a watched game.
+  expect outcomes.size == 8
+}
