@@ -7,8 +7,9 @@ const watched_before_levels: Str = embed "golden/watch-5-dives-seed-1997.txt"
 fn with_tool(scene: fn()) { scenarios.run(main, autostart: false, scene) }
 
 test "the computer plays itself to the end, and the seed replays the game" with scenarios {
+  option = each("", " --level easy", " --level normal")
   with_tool(() => {
-    first = run_command("watch --dives 1")
+    first = run_command("watch --dives 1{option}")
     expect first.exit_code == 0 and first.stdout.contains(" wins")
     (_, some(options)) = first.stdout.trim().cut_text("To replay this game: ") else panic("no seed")
     expect run_command(options) == first

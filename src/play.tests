@@ -1,3 +1,4 @@
+import random
 import system { FakeStdin, FakeStdout }
 import ./commands { Order }
 import ./level { Level }
@@ -114,4 +115,28 @@ test "an easier level is suggested last, and only to a person who lost" {
 
   // Each side has won, lost and quit, and each has won a watched game.
   expect outcomes.size == 8
+}
+
+test "a shark that asks for a hint at every prompt gets an answer, and the same game" {
+  set_time_limit(120s)
+  level = each(Level.easy, Level.normal)
+  var hints = Set<Text>()
+  for seed in 0..30 {
+    session = Session.new(1 + seed % 2, seed, level)
+    var rng = random.new(seed)
+    lines = List.filled_by(100, _ => copy ["w", "u", "d", "l", "r", "lunge"][rng.below(6)])
+    shown = transcript(session, :shark, lines.map(line => "hint\n{line}\n").join(""))
+
+    var rest = shown.lines().map(line => copy line)
+    while rest.find_where(line => line.contains("A perfect ")) is some(at) {
+      expect rest[at].ends_with(".") and not rest[at].contains("NaN")
+      hints.add(rest[at])
+      rest.remove_range(at, at + 2)  // the hint, and the prompt again
+    }
+
+    expect rest.join("\n") + "\n" == transcript(session, :shark, lines.join("\n"))
+    expect not shown.contains("unfinished")
+  }
+
+  expect hints.has("A perfect seal would have woken by now.")
 }

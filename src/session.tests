@@ -186,3 +186,27 @@ test "each stream of luck moves on from one draw to the next" {
 
   expect games.size > 1
 }
+
+test "easy and normal have an answer to any play, and their seals never drown" {
+  set_time_limit(120s)
+  level = each(Level.easy, Level.normal)
+  var rng = random.new(2), endings = Set<game.Ending>()
+  for dives in 1..=5 {
+    var session = Session.new(dives, 1, level)
+    for is_seal in [true, false] {
+      for _ in 0..200 {
+        session.game = Game.new(dives)
+        session.history.clear()
+        ending = play_at_random(edit session, is_seal, edit rng)
+        if not is_seal { endings.add(ending) }
+        expect session.history.filter_map(story.tell).size > 2
+        expect dive_log.draw(session.history).count("Log of dive") == session.scene().position.dive
+      }
+    }
+  }
+
+  expect endings.has(:rested) and endings.has(:caught) and not endings.has(:drowned)
+
+  // Even its shortest naps give an easy seal 4 rest in a dive, but a normal one's feints waste air.
+  expect endings.has(:sleepless) == (level is :normal)
+}

@@ -2,10 +2,12 @@
 # Runs the built program, $PROGRAM, at its usual size and at its largest.
 set -e
 
-for dives in 3 5; do
-  "$PROGRAM" watch --dives $dives --seed 1 > out
-  grep -q "^Dive 1 of $dives " out
-  grep -Eq '^The (seal|shark) wins' out
+for level in easy normal perfect; do
+  for dives in 3 5; do
+    "$PROGRAM" watch --dives $dives --seed 1 --level $level > out
+    grep -q "^Dive 1 of $dives " out
+    grep -Eq '^The (seal|shark) wins' out
+  done
 done
 
 # A person's lines come through a pipe, among them a huge one and one that isn't text.
