@@ -1,5 +1,5 @@
 // One game in progress, with the computer's players and the record of its turns.
-part session_secrets
+part session_levels, session_secrets
 
 import random { Rng }
 import ./commands { Order }
@@ -24,6 +24,9 @@ pub type Session {
 // The same seed, level and moves always give the same game.
 pub fn Session.new(dives: DiveCount, seed: Int, level: Level) -> Session {
   claim result.game == Game.new(dives) and result.level == level
+
+  // Hints are made from these values, so they mustn't depend on the level.
+  claim identical(result.values, Values.new(dives))
 
   // The sea and each side have their own luck. A shark with the seal's would know its naps.
   claim identical(result.sea_rng, random.stream(seed, 0))
@@ -51,6 +54,7 @@ pub spec fn Session.has_recorded(self, was: Session, turn: Turn) -> Bool {
 pub fn Session.play_computer(edit self) -> Turn {
   claim if @game.is_drowning() { (old @game).is_drowning() }
   claim @has_recorded(old self, result)
+  claim @level == old @level and identical(@values, old @values)
 
   // Each stream of luck is only touched on its owner's turn.
   spec was = (old self).scene()
@@ -78,6 +82,7 @@ pub fn Session.play_computer(edit self) -> Turn {
 pub fn Session.play_order(edit self, order: Order, insists: Bool) -> Turn {
   claim if fails { identical(self, old self) }
   claim if succeeds { @has_recorded(old self, result) }
+  claim identical(self, Session { ..old self, game: @game, history: @history })
 
   // The referee is given the move that was ordered, and no other.
   spec was = (old self).scene()
