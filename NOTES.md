@@ -26,8 +26,7 @@
 
 - The spiral goes one column right on every turn, and one row down on every second turn. On the sea
   floor it goes on circling without sinking.
-- Each dive starts where the last one surfaced, with the shark at depth 3 in a random column. A seed
-  gives the same columns at every level.
+- Each dive starts where the last one surfaced, with the shark at depth 3 in a random column.
 - The seal and the shark may share a cell. Only a lunge bites.
 - The shark sees that the seal is asleep, and for how long it has slept.
 - A close call is a lunge that the seal woke in time for, or a turn that it slept through although a
@@ -37,14 +36,6 @@
 - A spent shark can't swim, and its player isn't asked for moves until the next dive.
 - A perfect seal that a perfect shark would be sure to catch still tries the naps that it needs. So
   it never runs out of dives, and a shark can only beat it by catching it.
-- `--level` is `easy`, `normal` or `perfect`, the default. It sets the computer's side, or both.
-- An easy or normal seal climbs once it's rested. Otherwise it swims straight down to depth 2 (easy)
-  or 3 (normal), and naps until it can't afford a nap of 2, when it climbs. It may run out of dives.
-- An easy seal draws evenly from the lengths 2 to 5 that it can afford. A normal one takes the longest
-  nap of 2 or more whose outlook is safe. With none, it feints half of the time, or draws as easy does.
-- When it may lunge, an easy shark does so one time in six. A normal one never does after the first
-  turn of sleep, and then a quarter, half and three quarters of the time. Otherwise easy swims toward
-  the seal, and normal toward the next cell of its spiral, which is to the right of an awake seal.
 - An easy or normal shark measures the way to its aim as reach is measured, and ties go in the order
   wait, down, right, left, up. After a fifth turn of sleep, a normal one aims at the seal itself.
 - The first line ends with the level. The replay line is last, and names any level but `perfect`.

@@ -4,7 +4,8 @@ A pursuit game for the terminal. An elephant seal must sleep to win, and each na
 spiral that a shark can see coming. Only the seal knows when it will wake.
 
     stet build
-    tmp/main                            # play the seal
+    tmp/main --level easy               # start here: play the seal against an easy shark
+    tmp/main                            # play the seal against a perfect shark
     tmp/main shark                      # play the shark
     tmp/main watch                      # watch the computer play both
     tmp/main seal --dives 1 --seed 7    # a short game, with the same luck each time
@@ -40,13 +41,35 @@ columns form a ring, so G is next to A. The players take turns.
   If it wakes instead, the shark is spent for the rest of the dive. Deep water shortens its reach.
 - **`climb`** ends the dive, and takes 1 air for each row. Every other turn takes 1 of the dive's 16.
 - **`log`** charts each dive's depth, rest and close calls, and is also printed at the end. `hint`
-  shows how the computer values the position. There are also `look`, `help` and `quit`.
+  gives perfect advice, at any level. There are also `look`, `help` and `quit`.
 
-The computer works out the seal's chance from every position before the game starts, going backward
+## Levels
+
+`--level` is `easy`, `normal` or `perfect`, which is the default. It sets the computer's side, or both
+sides in `watch`. If you're new, start with `--level easy`, and take naps whose outlook is safe. Try
+the shark there too, and move up to `normal` once you've learned the habits.
+
+**An easy or normal seal** swims straight down, and then naps. It climbs once it has all the rest that
+it needs, or can't afford a nap of 2. It can afford a nap that leaves enough air to surface.
+- **Easy** goes down to depth 2, ignores the shark, and draws evenly from the lengths 2 to 5 that it
+  can afford. So it never feints.
+- **Normal** goes down to depth 3, and takes the longest nap of 2 or more whose outlook is safe. If
+  there's none, it feints half of the time, and otherwise draws as easy does. It may run out of dives.
+
+**An easy or normal shark** draws afresh on each turn when it may lunge. If it doesn't lunge, it makes
+the stroke that leaves it nearest its aim.
+- **Easy** aims at the seal, and lunges one time in six.
+- **Normal** aims at the next cell of the spiral, which is to the right of a seal that's awake. It never
+  lunges after the first turn of sleep, and lunges a quarter, half and three quarters of the time after
+  the second, third and fourth.
+
+**Perfect** works out the seal's chance from every position before the game starts, going backward
 from the last breath of the last dive. It solves each nap as a guessing game, so both of its players
 bluff. When it plays itself, the seal wins about 46% of games.
 
 ## What's proved
+
+All of this holds at every level.
 
 **Naps**
 - A sleeping seal takes one step along its spiral on each turn, whatever the shark does, and wakes
@@ -83,18 +106,27 @@ bluff. When it plays itself, the seal wins about 46% of games.
 - Once a line has been read as a move, that move is made if the rules allow it, unless it would drown
   a seal that didn't insist. Any other line changes nothing.
 
+**Levels**
+- The game starts at the level that was asked for, and no turn changes it.
+- In the same game, a person's move has the same result at every level, or the same refusal.
+- Each board, outlook and hint is made without regard to the level.
+- A seed gives the shark the same starting columns at every level.
+
 The proofs don't say that the program never panics, or that the computer's search ends.
 
 ## What's only tested
 
-- How well the computer plays. Its mixes are checked against every path that the shark could take,
+- How well perfect plays. Its mixes are checked against every path that the shark could take,
   and its values against positions worked out by hand and thousands of played games.
-- That the computer seal never throws away its last hope of winning, in every position.
+- That the perfect seal never throws away its last hope of winning, in every position.
+- That easy and normal follow their habits. Their moves are compared with slow models, and their odds
+  are counted.
+- That `hint` is a whole sentence, with chances from 0% to 100%, in every position and safe nap.
 - That the computer finds a move, and an allowed one, in every position and in random games.
 - That the shark starts in each column equally often.
 - That the seed is only told on the last line, and that each stream of luck moves on after a draw.
 - Reading commands other than naps, the exit codes, and whether what's printed is right: the board,
-  the outlook of each nap, the story, hints and the log.
+  the outlook of each nap, the story, hints, the log and the suggestion of an easier level.
 
 ## What's checked at run time
 

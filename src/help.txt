@@ -8,6 +8,8 @@ The seal must get enough rest and surface before its dives run out. The shark mu
   The lunge  Once in each dive, the shark may lunge at the next cell of a sleeper's spiral.
              If the seal sleeps on, it's caught. If it wakes, the shark is spent for the dive.
              Reach is counted across plus up or down, and is shorter in deeper water.
+  Levels     --level sets how well the computer plays: easy, normal or perfect, the default.
+             Easy and normal have habits that you can learn. If you're new, start with easy.
 
   up, down, left, right   swim one cell (u, d, l, r), or name the cell, as in c4
   down left, and so on    swim diagonally (dl, dr, ul, ur), which only the seal can

@@ -256,3 +256,10 @@ test "a hint gives perfect advice at every level" with scenarios {
       .contains("\nThe shark's chance is 40%. A perfect player would swim to D3.\n")
   })
 }
+
+test "--help and help both name the levels" with scenarios {
+  with_tool(() => {
+    expect run_command("--help").stdout.contains("easy, normal, perfect")
+    expect play("seal", ["help"]).contains("easy, normal or perfect")
+  })
+}
