@@ -4,8 +4,8 @@
 
 - **What does `hint` tell the shark about a nap where a perfect seal would have swum or climbed?**
   It takes the nap as given, and tells how long a perfect seal would sleep if it had to nap there. So
-  `A perfect seal would have woken by now.` is never said after the first turn of sleep. The other
-  reading would say it all through such a nap, and give the shark no odds.
+  `A perfect seal would have woken by now.` is only said once the nap outlasts every length that
+  such a seal would pick. The other reading would say it all through the nap, and give no odds.
 
 ## Rules that must always hold
 
