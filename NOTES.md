@@ -2,10 +2,9 @@
 
 ## Open questions
 
-- **What does `hint` tell the shark about a nap where a perfect seal would have swum or climbed?**
-  It takes the nap as given, and tells how long a perfect seal would sleep if it had to nap there. So
-  `A perfect seal would have woken by now.` is only said once the nap outlasts every length that
-  such a seal would pick. The other reading would say it all through the nap, and give no odds.
+- **Does the log list a nap that's still going on?** A shark can type `log` or `quit` in the middle of
+  one. It isn't listed, since nothing has come of it yet and its length would break rule 3. The other
+  reading would give it a line with no length, such as `Nap 2 from E3: still asleep.`
 
 ## Rules that must always hold
 
@@ -14,13 +13,16 @@
 2. At every level, the computer seal never starts a nap that leaves too little air to surface, and
    never drowns.
 3. At every level, the shark, whether the computer or a person, is never told when the seal will
-   wake. The two sides share no luck, with each other or with the sea.
+   wake. The two sides share no luck, with each other or with the sea. A nap's length is only told
+   once the seal has woken, or has been caught, which ends the game.
 4. The seal is only ever caught asleep, by a lunge that was within the shark's reach.
 5. The seal wins only by sleeping enough and getting back to the surface. It loses only by being
    caught, by drowning, or by ending its last dive short of rest.
 6. A line that the game refuses costs no turn and changes nothing.
 7. The level changes only the computer's choices. In the same position, the allowed moves, their
    results, the board, the outlook and the hint are the same at every level.
+8. The rest in a dive's list of naps adds up to the gain in its heading.
+9. A seed and a set of moves play the same game, however often `log` is typed.
 
 ## Other rules that a player would notice
 
@@ -41,7 +43,15 @@
 - The first line ends with the level. The replay line is last, and names any level but `perfect`.
 - When a person loses at perfect or normal, the line before the replay line suggests the next level
   down. Nothing is suggested after a win, a quit, a watched game or a loss at easy.
-- Where a perfect seal would never have slept this long, `hint` says that it would have woken by now.
+- `hint` takes a nap as given, even where a perfect seal would have swum or climbed, and tells how long
+  one would sleep if it had to nap there. Once the nap outlasts every such length, it says that a
+  perfect seal would have woken by now.
+- The log lists a dive's naps directly under its `close calls` row, numbered from 1 in each dive. A
+  line gives the cell where the seal lay down, the length that it chose, and that nap's own rest.
+- `dodged a lunge` is added only to the nap from which the seal woke just in time. A nap that drowns
+  the seal is listed like any other.
+- A nap that ends in a catch gives the turn of the catch in place of its rest. That's the digit of the
+  spiral's cell that the shark struck.
 - The end of input is the same as `quit`. The exit code is 0 whoever wins, and 2 for a bad option or
   input that can't be read. It's 101 if output couldn't be written, and 141 if its pipe was closed.
 - The seed is printed only when the game is over, since it would give away the computer's choices.
