@@ -1,6 +1,8 @@
-// Charts each dive's depth, rest and close calls against time, like a tag on a real seal.
-import ./game { Turn }
-import ./sea { Depth }
+// Charts each dive's depth, rest and close calls against time, like a tag on a real seal, and
+// lists its naps.
+import ./game { Nap, Turn }
+import ./position
+import ./sea { Depth, NapLength }
 
 const key = "o swimming  z asleep  ^ climbing  X caught  * slept in reach  ! dodged a lunge"
 
@@ -33,6 +35,7 @@ fn chart(dive: [Turn]) -> Text {
 
   lines.push(row("rest", samples, sample => sample.rest.map(total => "{total}") else ""))
   lines.push(row("close calls", samples, sample => sample.close_calls))
+  for at, summary in dive.filter_map(summarize_nap) { lines.push("Nap {at + 1} {summary}.") }
   lines.join("\n")
 }
 
@@ -73,4 +76,19 @@ fn samples_of(dive: [Turn]) -> List<Sample> {
   }
 
   samples
+}
+
+// Sums up the nap that this turn ended, if any. One that's still going on has a secret length.
+fn summarize_nap(turn: Turn) -> Text? {
+  :asleep(nap) = turn.before.phase else return none
+  rest = "+{position.rest_from(nap.slept)} rest"
+  match turn.event {
+    :woke => "{origin_and_length(nap, nap.slept)}, {rest}"
+    :dodged => "{origin_and_length(nap, nap.slept)}, {rest}, dodged a lunge"
+    else => none
+  }
+}
+
+fn origin_and_length(nap: Nap, length: NapLength) -> Text {
+  "from {nap.start.seal}: {length.with_noun("turn")}"
 }

@@ -35,6 +35,8 @@ test "the log charts each dive's depth, rest and close calls" {
               4 |                   z  z
            rest |             1        3
     close calls |             *!
+    Nap 1 from D2: 2 turns, +1 rest, dodged a lunge.
+    Nap 2 from F3: 3 turns, +2 rest.
 
     Log of dive 2: down to 3, +0 rest, 0 close calls
         depth 0 | o  ~  ~  ~  ~

@@ -1,7 +1,7 @@
 // These tests run the real main on a simulated machine.
 import server/scenarios { run_command }
 
-// What this game printed before there were levels.
+// What this game printed before there were levels, with the lists of naps added.
 const watched_before_levels: Str = embed "golden/watch-5-dives-seed-1997.txt"
 
 fn with_tool(scene: fn()) { scenarios.run(main, autostart: false, scene) }
@@ -261,5 +261,63 @@ test "--help and help both name the levels" with scenarios {
   with_tool(() => {
     expect run_command("--help").stdout.contains("easy, normal, perfect")
     expect play("seal", ["help"]).contains("easy, normal or perfect")
+  })
+}
+
+// The lines between each `close calls` row and the next blank line, in every log that was shown.
+fn nap_lists(shown: Str) -> List<Text> {
+  shown.split_text("\n\n").filter_map(paragraph => {
+    from_row = try paragraph.cut_text("\nclose calls |").1
+    copy from_row.cut('\n').1 else ""
+  })
+}
+
+test "a nap is listed under its chart, both on request and at the end" with scenarios {
+  with_tool(() => {
+    shown = play_at(:easy, "seal", ["down", "down", "down", "nap 4", "log", "climb"])
+    expect shown.count("\nclose calls |\nNap 1 from D3: 4 turns, +4 rest.\n\no swimming ") == 2
+  })
+}
+
+test "the list says which nap dodged a lunge" with scenarios {
+  with_tool(() => {
+    shown = play_at(:easy, "shark", ["wait", "wait", "right", "right", "right", "lunge"])
+    expect shown.contains("The shark lunges at B4, and bites on water!")
+    expect nap_lists(shown) == ["Nap 1 from D2: 4 turns, +4 rest, dodged a lunge."]
+  })
+}
+
+test "a dive without naps has no list, and each nap is listed with its own rest" with scenarios {
+  with_tool(() => {
+    typed = "down\nclimb\ndown\ndown\ndown\nnap 4\nnap 3\nclimb"
+    expect nap_lists(run_command("seal --level easy --dives 2 --seed 7", input: typed).stdout)
+      == ["", "Nap 1 from D3: 4 turns, +4 rest.\nNap 2 from A5: 3 turns, +2 rest."]
+  })
+}
+
+test "a nap that drowns the seal is listed like any other" with scenarios {
+  with_tool(() => {
+    shown = play_at(:easy, "seal", ["down", "down", "down", "nap 4", "nap 4!"])
+    expect shown.contains("The seal drowns")
+    expect nap_lists(shown)
+      == ["Nap 1 from D3: 4 turns, +4 rest.\nNap 2 from A5: 4 turns, +4 rest."]
+  })
+}
+
+test "naps are numbered from 1 in each dive" with scenarios {
+  with_tool(() => {
+    shown = run_command("watch --level normal --dives 2 --seed 1").stdout
+    expect nap_lists(shown) == [
+      "Nap 1 from D3: 1 turn, +0 rest.\nNap 2 from E3: 5 turns, +6 rest.",
+      "Nap 1 from C3: 1 turn, +0 rest.\nNap 2 from D3: 5 turns, +6 rest.",
+    ]
+    expect shown.contains("+6 rest.\n\nLog of dive 2:")
+  })
+}
+
+test "a nap isn't listed while it's going on, even if the shark leaves" with scenarios {
+  with_tool(() => {
+    shown = play_at(:easy, "shark", ["wait", "wait", "log", "wait", "log", "quit"])
+    expect shown.contains("The seal sleeps on") and nap_lists(shown) == ["", "", ""]
   })
 }

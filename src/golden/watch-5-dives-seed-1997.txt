@@ -291,6 +291,8 @@ Log of dive 1: down to 4, +3 rest, 1 close call
           4 |                z  z
        rest |                   2           3
 close calls |                               *
+Nap 1 from D3: 3 turns, +2 rest.
+Nap 2 from G2: 2 turns, +1 rest.
 
 Log of dive 2: down to 4, +2 rest, 0 close calls
     depth 0 | o  ~  ~  ~  ~  ~  ~  ~  ~  ~  ~  ~  ~  ^
@@ -300,6 +302,10 @@ Log of dive 2: down to 4, +2 rest, 0 close calls
           4 |                z  z
        rest |                   5        5  5  5
 close calls |
+Nap 1 from B3: 3 turns, +2 rest.
+Nap 2 from E2: 1 turn, +0 rest.
+Nap 3 from F2: 1 turn, +0 rest.
+Nap 4 from G2: 1 turn, +0 rest.
 
 Log of dive 3: down to 3, +4 rest, 5 close calls
     depth 0 | o  ~  ~  ~  ~  ~  ~  ~  ~  ~  ~  ~  ~  ~  ~  ^
@@ -308,6 +314,10 @@ Log of dive 3: down to 3, +4 rest, 5 close calls
           3 |                z  z        z        z
        rest |          5        7        8        9
 close calls |                *  *        *        *!
+Nap 1 from A2: 1 turn, +0 rest.
+Nap 2 from B2: 3 turns, +2 rest.
+Nap 3 from E2: 2 turns, +1 rest.
+Nap 4 from G2: 2 turns, +1 rest, dodged a lunge.
 
 Log of dive 4: down to 3, +2 rest, 2 close calls
     depth 0 | o  ~  ~  ~  ~  ~  ~  ~  ~  ~  ~  ~  ~  ~
@@ -316,6 +326,11 @@ Log of dive 4: down to 3, +2 rest, 2 close calls
           3 |                   z        z           X
        rest |          9  9     10       11    11
 close calls |                   *        *
+Nap 1 from B2: 1 turn, +0 rest.
+Nap 2 from C2: 1 turn, +0 rest.
+Nap 3 from D2: 2 turns, +1 rest.
+Nap 4 from F2: 2 turns, +1 rest.
+Nap 5 from A2: 1 turn, +0 rest.
 
 o swimming  z asleep  ^ climbing  X caught  * slept in reach  ! dodged a lunge
 
