@@ -50,8 +50,9 @@ test "the shark sometimes lunges at a feint, and sometimes holds back" {
 test "a seal that just takes the nap it needs wins no more often than a perfect one" {
   values = Values.new(1)
   for depth in 2..=5 {
-    escapes =
-      List.filled_by(700, seed => hunt_nap(values, seed, depth, 4).1).count(it => it is not :caught)
+    escapes = List
+      .filled_by(700, seed => hunt_nap(values, seed, depth, 4).1)
+      .count(it => it is not :caught(_))
 
     // The value is 59%, and three standard deviations are 39 games.
     expect escapes < 413 + 39

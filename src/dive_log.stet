@@ -60,7 +60,7 @@ fn samples_of(dive: [Turn]) -> List<Sample> {
       :dived | :swam => samples.push(Sample { depth, mark: "o" })
       :fell_asleep | :slept_on => samples.push(Sample { depth, mark: "z" })
       :slept_near => samples.push(Sample { depth, mark: "z", close_calls: "*" })
-      :caught => samples.push(Sample { depth, mark: "X" })
+      :caught(_) => samples.push(Sample { depth, mark: "X" })
       :climbed => for above in reverse 0..turn.before.position.seal.depth {
         samples.push(Sample { depth: above, mark: "^" })
       }
@@ -85,6 +85,7 @@ fn summarize_nap(turn: Turn) -> Text? {
   match turn.event {
     :woke => "{origin_and_length(nap, nap.slept)}, {rest}"
     :dodged => "{origin_and_length(nap, nap.slept)}, {rest}, dodged a lunge"
+    :caught(length) => "{origin_and_length(nap, length)}, caught on turn {nap.slept + 1}"
     else => none
   }
 }

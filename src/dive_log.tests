@@ -45,6 +45,7 @@ test "the log charts each dive's depth, rest and close calls" {
               3 |             X
            rest |
     close calls |
+    Nap 1 from B2: 4 turns, caught on turn 2.
 
     {key}
     """

@@ -22,8 +22,8 @@ pub type Event =
   | slept_on
   | slept_near  // The seal slept on, and a lunge would have caught it.
   | woke
-  | dodged  // The seal woke as the shark lunged.
-  | caught
+  | dodged                     // The seal woke as the shark lunged.
+  | caught(chosen: NapLength)  // This ends the game, so the nap's length is no longer a secret.
 
 pub data Turn { before: Scene, event: Event, after: Scene }
 
@@ -241,7 +241,7 @@ pub fn Game.move_shark(edit self, move: SharkMove) -> Turn {
       :slept_near => @scene.phase is :asleep(_) and was.can_lunge()
       :woke => wakes and move is :swim(_)
       :dodged => wakes and move is :lunge
-      :caught => @scene.phase is :over(:caught)
+      :caught(chosen) => @scene.phase is :over(:caught) and chosen == @nap_length
       :dived | :swam | :fell_asleep | :climbed => false
     }
   }
@@ -259,7 +259,7 @@ pub fn Game.move_shark(edit self, move: SharkMove) -> Turn {
 
   (event, after) = match before.phase {
     :asleep(nap) if nap.slept == @nap_length => wake(moved, nap, move)
-    :asleep(nap) => drift(moved, nap, move, was_exposed: before.can_lunge())
+    :asleep(nap) => drift(moved, nap, @nap_length, move, was_exposed: before.can_lunge())
     else => (Event.stalked, Scene { position: moved, phase: :seal_turn })
   }
 
@@ -272,11 +272,17 @@ fn wake(asleep: Position, nap: Nap, move: SharkMove) -> (Event, Scene) {
   (if move is :lunge { :dodged } else { :woke }, awake(rested, :seal_turn))
 }
 
-fn drift(asleep: Position, nap: Nap, move: SharkMove, was_exposed: Bool) -> (Event, Scene) {
+fn drift(
+  asleep: Position,
+  nap: Nap,
+  chosen: NapLength,
+  move: SharkMove,
+  was_exposed: Bool,
+) -> (Event, Scene) {
   slept: NapLength = nap.slept + 1
   drifted = Position { ..asleep, seal: sea.spiral(nap.start.seal, slept), air: asleep.air - 1 }
   if move is :lunge {
-    return (:caught, Scene { position: drifted, phase: :over(:caught) })
+    return (:caught(chosen), Scene { position: drifted, phase: :over(:caught) })
   }
 
   event: Event = if was_exposed { :slept_near } else { :slept_on }
@@ -294,7 +300,7 @@ fn surfaced(now: Position) -> Scene {
 }
 
 // The next two functions exist only to be proved. Together they say that two naps of different
-// lengths look exactly alike, turn after turn, until the shorter one ends.
+// lengths look exactly alike, turn after turn, until the shorter one ends or the seal is caught.
 
 pub fn naps_begin_alike(game: Game, one: NapLength, other: NapLength) -> Bool {
   require game.scene.phase is :seal_turn
@@ -315,5 +321,15 @@ pub fn naps_go_on_alike(one: Game, other: Game, move: SharkMove) -> Bool {
   claim succeeds and result
 
   var first = copy one, second = copy other
-  first.move_shark(move) == second.move_shark(move) and first.scene == second.scene
+  told = first.move_shark(move)
+  other_told = second.move_shark(move)
+
+  // A catch tells the length, and the turns differ in nothing else.
+  expected = if told.event is :caught(_) {
+    Turn { ..told, event: :caught(other.nap_length) }
+  } else {
+    told
+  }
+
+  other_told == expected and first.scene == second.scene
 }

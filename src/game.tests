@@ -31,10 +31,11 @@ test "a nap follows the spiral for exactly its length" {
   expect game.scene.position.rest == [0, 1, 2, 4, 6][length - 1]
 }
 
-test "a lunge catches a seal that sleeps on" {
+test "a lunge catches a seal that sleeps on, and tells how long its nap was to be" {
+  length = each(2..=5)
   var game = descended(2, 0)
-  _ = game.move_seal(:nap(2))
-  expect game.move_shark(:lunge).event == :caught
+  _ = game.move_seal(:nap(length))
+  expect game.move_shark(:lunge).event == :caught(length)
   expect game.scene.phase == :over(:caught) and game.scene.position.rest == 0
 }
 

@@ -279,6 +279,22 @@ test "a nap is listed under its chart, both on request and at the end" with scen
   })
 }
 
+test "a shark that catches the seal is told how long the nap was to be" with scenarios {
+  with_tool(() => {
+    shown = play_at(:easy, "shark", ["wait", "wait", "lunge"])
+    expect shown.contains("The shark lunges at F3, and the seal drifts into its jaws.")
+    expect nap_lists(shown) == ["Nap 1 from D2: 4 turns, caught on turn 2."]
+  })
+}
+
+test "a person's seal that's caught is listed with the length that they typed" with scenarios {
+  with_tool(() => {
+    shown = run_command("seal --level normal --dives 1 --seed 2", input: "down\ndown\nnap 5").stdout
+    expect shown.contains("The shark lunges at A4, and the seal drifts into its jaws.")
+    expect nap_lists(shown) == ["Nap 1 from D2: 5 turns, caught on turn 4."]
+  })
+}
+
 test "the list says which nap dodged a lunge" with scenarios {
   with_tool(() => {
     shown = play_at(:easy, "shark", ["wait", "wait", "right", "right", "right", "lunge"])

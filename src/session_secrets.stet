@@ -9,10 +9,20 @@ spec fn are_alike_to_shark(one: Session, other: Session) -> Bool {
     and identical(one, Session { ..other, game: one.game, seal_rng: one.seal_rng })
 }
 
-// Two sessions stay alike while both seals sleep, and after that until the sea itself differs.
+// Two sessions stay alike while both seals sleep, and after that until the sea itself differs. A
+// catch ends the game, and the record of that last turn is all that tells the nap's length.
 spec fn is_secret_kept(one: Session, other: Session) -> Bool {
   are_both_asleep = one.scene().phase is :asleep(_) and other.scene().phase is :asleep(_)
-  if are_both_asleep or one.scene() == other.scene() {
+  if one.scene() == other.scene() and one.scene().phase is :over(:caught) {
+    one.history.size == other.history.size
+      and (every at in 0..one.history.size - 1 { one.history[at] == other.history[at] })
+      and identical(one, Session {
+        ..other,
+        game: one.game,
+        seal_rng: one.seal_rng,
+        history: one.history,
+      })
+  } else if are_both_asleep or one.scene() == other.scene() {
     are_alike_to_shark(one, other)
   } else {
     true

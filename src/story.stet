@@ -18,7 +18,7 @@ pub fn tell(turn: Turn) -> Text? {
     :woke => after_shark(turn, "The seal wakes {waking(turn)}.")
     :dodged => "The shark lunges at {now.shark}, and bites on water! It is spent for this dive.\n"
       + "The seal woke just in time, {waking(turn)}."
-    :caught => "The shark lunges at {now.shark}, and the seal drifts into its jaws."
+    :caught(_) => "The shark lunges at {now.shark}, and the seal drifts into its jaws."
   }
 }
 

@@ -331,6 +331,7 @@ Nap 2 from C2: 1 turn, +0 rest.
 Nap 3 from D2: 2 turns, +1 rest.
 Nap 4 from F2: 2 turns, +1 rest.
 Nap 5 from A2: 1 turn, +0 rest.
+Nap 6 from B2: 2 turns, caught on turn 2.
 
 o swimming  z asleep  ^ climbing  X caught  * slept in reach  ! dodged a lunge
 
