@@ -140,3 +140,31 @@ test "a shark that asks for a hint at every prompt gets an answer, and the same 
 
   expect hints.has("A perfect seal would have woken by now.")
 }
+
+test "a person who asks for the log at every prompt gets the same game" {
+  set_time_limit(120s)
+  level = each(Level.all)
+  (role, moves) = each<(Role, List<Text>)>(
+    (Role.seal, ["d", "d", "dl", "nap 1", "nap 3", "nap 4", "climb"]),
+    (Role.shark, ["w", "u", "d", "l", "r", "lunge"]),
+  )
+
+  for seed in 0..5 {
+    session = Session.new(2, seed, level)
+    var rng = random.new(seed)
+    lines = List.filled_by(150, _ => copy moves[rng.below(moves.size)])
+    shown = transcript(session, role, lines.map(line => "log\n{line}\n").join(""))
+
+    var rest = shown.lines().map(line => copy line)
+    for _ in 1..shown.count("Log of dive 1:") {
+      first = rest.find_where(line => line.starts_with("Log of dive 1:")) else panic("no log")
+      key = rest.find_where(line => line.starts_with("o swimming")) else panic("no key")
+
+      // the log, a blank line each side, and the prompt again
+      rest.remove_range(first - 1, key + 3)
+    }
+
+    expect rest.join("\n") + "\n" == transcript(session, role, lines.join("\n"))
+    expect not shown.contains("unfinished")
+  }
+}
