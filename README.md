@@ -43,6 +43,13 @@ columns form a ring, so G is next to A. The players take turns.
 - **`log`** charts each dive's depth, rest and close calls, and is also printed at the end. `hint`
   gives perfect advice, at any level. There are also `look`, `help` and `quit`.
 
+Under each chart, the log lists the dive's naps that have ended: where the seal lay down, the length
+that it chose, and what came of it.
+
+    Nap 1 from D3: 1 turn, +0 rest.
+    Nap 2 from E3: 4 turns, +4 rest, dodged a lunge.
+    Nap 1 from C2: 5 turns, caught on turn 3.
+
 ## Levels
 
 `--level` is `easy`, `normal` or `perfect`, which is the default. It sets the computer's side, or both
@@ -82,8 +89,10 @@ All of this holds at every level.
 **The secret**
 - The computer shark's moves and plans don't depend on the length of the nap or on the seal's luck,
   even on the turn when the seal wakes. This is proved of the session that the program runs.
-- Naps of different lengths look exactly alike until the shorter one ends, and the same moves are
-  refused, for the same reasons.
+- Naps of different lengths look exactly alike until the shorter one ends or the seal is caught, and
+  the same moves are refused, for the same reasons.
+- A catch ends the game, and the length that the referee then gives the log is the one that the seal
+  chose.
 - Each board, prompt, hint and log that a person is shown during play is made from what both sides
   can see. Between prompts they're only told the turn that was just played, once, and no turn is
   tried out ahead on a copy of the game. That the whole screen is the same for any length of nap is
@@ -125,6 +134,8 @@ The proofs don't say that the program never panics, or that the computer's searc
 - That the computer finds a move, and an allowed one, in every position and in random games.
 - That the shark starts in each column equally often.
 - That the seed is only told on the last line, and that each stream of luck moves on after a draw.
+- That the log lists each nap once it has ended, and that a dive's list adds up to the rest in its
+  heading. The lists of random games are compared with the moves that were made.
 - Reading commands other than naps, the exit codes, and whether what's printed is right: the board,
   the outlook of each nap, the story, hints, the log and the suggestion of an easier level.
 
