@@ -44,11 +44,11 @@ columns form a ring, so G is next to A. The players take turns.
   gives perfect advice, at any level. There are also `look`, `help` and `quit`.
 
 Under each chart, the log lists the dive's naps that have ended: where the seal lay down, the length
-that it chose, and what came of it.
+that it chose, and what came of it. A nap from which it woke just in time adds `dodged a lunge`.
 
-    Nap 1 from D3: 1 turn, +0 rest.
-    Nap 2 from E3: 4 turns, +4 rest, dodged a lunge.
-    Nap 1 from C2: 5 turns, caught on turn 3.
+    Nap 1 from D2: 1 turn, +0 rest.
+    Nap 2 from E2: 3 turns, +2 rest.
+    Nap 3 from A3: 4 turns, caught on turn 3.
 
 ## Levels
 
