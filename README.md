@@ -76,31 +76,30 @@ bluff. When it plays itself, the seal wins about 46% of games.
 
 ## What's proved
 
-All of this holds at every level.
+All of this holds at every level. It's about what happens in the game. That the board, the story and
+the log report it correctly is only tested.
 
 **Naps**
 - A sleeping seal takes one step along its spiral on each turn, whatever the shark does, and wakes
   after exactly the turns it chose, unless it's caught first.
-- A person's nap is as long as they typed, from the line that was read to the referee. That covers
-  `nap 1` to `nap 5` and `n 1` to `n 5`, with or without `!`. Reading other spellings is only tested.
+- A person's nap is as long as they typed. That covers `nap 1` to `nap 5` and `n 1` to `n 5`, with or
+  without `!`. Reading other spellings is only tested.
 - The computer seal never starts a nap that leaves too little air to surface, and never drowns. A
   person's seal only drowns if they insist, with a `!` on the line.
 
 **The secret**
 - The computer shark's moves and plans don't depend on the length of the nap or on the seal's luck,
-  even on the turn when the seal wakes. This is proved of the session that the program runs.
+  even on the turn when the seal wakes.
 - Naps of different lengths look exactly alike until the shorter one ends or the seal is caught, and
   the same moves are refused, for the same reasons.
-- A catch ends the game, and the length that the referee then gives the log is the one that the seal
-  chose.
+- A catch ends the game, and records the length of nap that the seal chose.
 - Each board, prompt, hint and log that a person is shown during play is made from what both sides
-  can see. Between prompts they're only told the turn that was just played, once, and no turn is
-  tried out ahead on a copy of the game. That the whole screen is the same for any length of nap is
-  only tested, as are the opening and closing lines.
-- The sea, the seal and the shark each start with a different stream of the seed, which only moves on
-  its owner's turn, and the seal's choice doesn't depend on the other two. That the streams share no
-  numbers is only tested.
-- Without `--seed`, the seed is drawn from at least 2^62, which is too many to search during a game.
+  can see. No turn is told before it has been played. That the whole screen is the same for any length
+  of nap is only tested, as are the opening and closing lines.
+- The seal, the shark and the sea, which picks the shark's starting column, each have their own stream
+  of random numbers. A stream only moves on its owner's turn, and the seal's choices don't depend on
+  the other two. That the streams share no numbers is only tested.
+- Without `--seed`, the seed is one of at least 2^62, which is too many to search during a game.
   The luck isn't cryptographic, though, and a short seed of your own is easy to find.
 
 **Moves and endings**
@@ -109,14 +108,16 @@ All of this holds at every level.
 - The seal is only caught asleep, by a lunge from within reach.
 - Rest only comes from finished naps, and the seal wins exactly when it surfaces with enough of it.
 - The seal has as many dives as `--dives` asked for. It only runs out after the last, and only
-  drowns with too little air to climb. Play goes on until the game ends, a line is read as `quit`, or
-  the input ends or can't be read.
-- A person only moves their own side, and the computer only moves it for a spent shark.
+  drowns with too little air to climb.
+- Play goes on until the game ends, a line is read as `quit`, the input ends or the program stops with
+  an error. That a mistyped line or a refused move never causes such an error is only tested.
+- A person only moves their own side. The computer never moves for them, unless their shark is spent.
 - Once a line has been read as a move, that move is made if the rules allow it, unless it would drown
-  a seal that didn't insist. Any other line changes nothing.
+  a seal that didn't insist. Any other line leaves the game as it was.
 
 **Levels**
-- The game starts at the level that was asked for, and no turn changes it.
+- The game starts at the level that was asked for, and no turn changes it. That the computer then
+  plays at that level is only tested.
 - In the same game, a person's move has the same result at every level, or the same refusal.
 - Each board, outlook and hint is made without regard to the level.
 - A seed gives the shark the same starting columns at every level.
