@@ -1,5 +1,6 @@
 // These tests run the real main on a simulated machine.
-import server/scenarios { run_command }
+import tasks
+import server/scenarios { run_command, start_command }
 
 // What this game printed before there were levels, with the lists of naps added.
 const watched_before_levels: Str = embed "golden/watch-5-dives-seed-1997.txt"
@@ -335,5 +336,38 @@ test "a nap isn't listed while it's going on, even if the shark leaves" with sce
   with_tool(() => {
     shown = play_at(:easy, "shark", ["wait", "wait", "log", "wait", "log", "quit"])
     expect shown.contains("The seal sleeps on") and nap_lists(shown) == ["", "", ""]
+  })
+}
+
+// Types the text, and presses Ctrl-C once the game has answered it. Returns all that was printed.
+fn interrupt(options: Str, typed: Str) -> Text {
+  process = start_command(options)
+  process.type_text(typed)
+  _ = tasks.sleep(1s)
+  process.signal(:int)
+  expect process.wait_for_exit(1s) == 130 and process.stderr() == ""
+  process.stdout()
+}
+
+test "Ctrl-C prints what quit would, and a line that wasn't finished isn't played" with scenarios {
+  unfinished = each("", "climb")
+  with_tool(() => {
+    shown =
+      interrupt("seal --level easy --dives 1 --seed 7", "down\ndown\ndown\nnap 4\n{unfinished}")
+    expect nap_lists(shown) == ["Nap 1 from D3: 4 turns, +4 rest."]
+    expect shown.lines().last_items(2) == [
+      "You leave the game unfinished.",
+      "To replay this game: seal --dives 1 --seed 7 --level easy",
+    ]
+    expect shown == play_at(:easy, "seal", ["down", "down", "down", "nap 4", "quit"])
+  })
+}
+
+test "Ctrl-C while the seal sleeps doesn't list its nap" with scenarios {
+  with_tool(() => {
+    shown = interrupt("shark --level easy --dives 1 --seed 7", "wait\nwait\n")
+    (_, some(log)) = shown.cut_text("Log of dive 1:") else panic("no log")
+    expect log.cut_text("\n\n").0.count("z") == 1 and nap_lists(shown) == [""]
+    expect shown.ends_with("\nTo replay this game: shark --dives 1 --seed 7 --level easy\n")
   })
 }
