@@ -39,6 +39,10 @@ claim before play.run(_, role) {
   not Console.print called and any cli.read<Options> returned options { role == options.role }
 }
 
+// No move can be made once the seed has been told.
+claim before Session.play_order(_, _, _) { not Options.to_replay called }
+claim before Session.play_computer(_) { not Options.to_replay called }
+
 // Trying a move on a copy of the game would give its secret away. So moves are only made by the
 // functions that are proved to keep it.
 claim never uses game.Game.move_seal except [Session.play_computer, Session.play_order]

@@ -1,4 +1,5 @@
 // These tests run the real main on a simulated machine.
+import random { Rng }
 import tasks
 import server/scenarios { run_command, start_command }
 
@@ -369,5 +370,37 @@ test "Ctrl-C while the seal sleeps doesn't list its nap" with scenarios {
     (_, some(log)) = shown.cut_text("Log of dive 1:") else panic("no log")
     expect log.cut_text("\n\n").0.count("z") == 1 and nap_lists(shown) == [""]
     expect shown.ends_with("\nTo replay this game: shark --dives 1 --seed 7 --level easy\n")
+  })
+}
+
+// A move for either side, a question or a mistake.
+fn any_line(edit rng: Rng) -> Text {
+  lines =
+    "d,d,d,dl,r,u,w,w,nap 1,nap 3,nap 5!,climb,lunge,look,log,hint,help,when".split(',').list()
+  lines[rng.below(lines.size)]
+}
+
+test "quit, the end of input and Ctrl-C leave any prompt with the same log and replay line"
+    with scenarios {
+  set_time_limit(120s)
+  role = each("seal", "shark")
+  level = each(Level.all)
+  with_tool(() => {
+    var games_left = 0
+    for seed in 0..8 {
+      var rng = random.new(seed)
+      options = "{role} --dives 1 --seed {seed} --level {level.name}"
+      typed = List.filled_by(2 * seed, _ => "{any_line(edit rng)}\n").join("")
+      unplayed = any_line(edit rng)
+
+      after_quit = run_command(options, input: "{typed}quit\n{unplayed}\n")
+      if not after_quit.stdout.contains("unfinished.\nTo replay this game: ") { continue }
+
+      games_left += 1
+      expect run_command(options, input: typed) == after_quit
+      expect interrupt(options, typed + unplayed) == after_quit.stdout
+    }
+
+    expect games_left >= 4  // The others were over before their lines ran out.
   })
 }
