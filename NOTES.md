@@ -23,6 +23,8 @@
    results, the board, the outlook and the hint are the same at every level.
 8. The rest in a dive's list of naps adds up to the gain in its heading.
 9. A seed and a set of moves play the same game, however often `log` is typed.
+10. Leaving a prompt by `quit`, Ctrl-D or Ctrl-C gives the same log and replay line. No move can be
+    made once the seed has been told.
 
 ## Other rules that a player would notice
 
@@ -54,6 +56,10 @@
   spiral's cell that the shark struck.
 - The end of input is the same as `quit`. The exit code is 0 whoever wins, and 2 for a bad option or
   input that can't be read. It's 101 if output couldn't be written, and 141 if its pipe was closed.
+- After Ctrl-C no more is read, and a line that wasn't finished isn't played. The program ends by that
+  signal, so a shell reports 130. Away from a prompt, it first plays on to the next prompt or the end
+  of the game, and prints the log and the replay line. A second Ctrl-C ends it at once.
+- Other signals, such as a hangup, end the program with no log and no replay line.
 - The seed is printed only when the game is over, since it would give away the computer's choices.
   A fresh one has up to 19 digits, since a shark could search for a short one.
 - A person playing the shark may still give a short `--seed`, so that any game can be replayed.

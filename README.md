@@ -43,6 +43,8 @@ columns form a ring, so G is next to A. The players take turns.
 - **`log`** charts each dive's depth, rest and close calls, and is also printed at the end. `hint`
   gives perfect advice, at any level. There are also `look`, `help` and `quit`.
 
+Ctrl-D and Ctrl-C leave a game as `quit` does, with its log and a line of options to replay it.
+
 Under each chart, the log lists the dive's naps that have ended: where the seal lay down, the length
 that it chose, and what came of it. A nap from which it woke just in time adds `dodged a lunge`.
 

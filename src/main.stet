@@ -1,5 +1,6 @@
 import cli
 import io
+import sockets
 import ./game
 import ./level { Level }
 import ./play { Role }
@@ -51,6 +52,14 @@ claim never uses Session.play_computer except [play.run]
 claim never uses Session.play_order except [play.run]
 
 fn main() -> u8 {
+  // Ctrl-C cancels the wait for a line, and the game then closes as it does after `quit`, however
+  // slowly its output is read.
+  (exit_code, received) = sockets.until_signal([:int], forever, run)
+  if received is some(signal) { Signals.exit_with_signal(signal) }
+  exit_code
+}
+
+fn run() -> u8 {
   options = cli.read<Options>("nap") catch e { return cli.report(e) }
   seed = options.seed else Random.below(Int.max_value())
   var session = Session.new(options.dives, seed, options.level)

@@ -1,6 +1,7 @@
 // These tests run the real main on a simulated machine.
 import random { Rng }
 import tasks
+import unix
 import server/scenarios { run_command, start_command }
 
 // What this game printed before there were levels, with the lists of naps added.
@@ -402,5 +403,26 @@ test "quit, the end of input and Ctrl-C leave any prompt with the same log and r
     }
 
     expect games_left >= 4  // The others were over before their lines ran out.
+  })
+}
+
+test "Ctrl-C ends a game that's still answering earlier lines" with scenarios {
+  with_tool(() => {
+    process = start_command("--dives 1")
+    _ = tasks.sleep(1s)
+    process.type_text("look\n".repeat(20))
+    process.signal(:int)
+    expect process.wait_for_exit(1s) == 130
+  })
+}
+
+test "other signals end the game with nothing more printed" with scenarios {
+  (signal, exit_code) = each<(unix.SignalKind, Int)>((:hup, 129), (:quit, 131), (:term, 143))
+  with_tool(() => {
+    process = start_command("--dives 1")
+    _ = tasks.sleep(1s)
+    process.signal(signal)
+    expect process.wait_for_exit(1s) == exit_code
+    expect process.stdout().ends_with("Seal, your move: down, down left or down right?\n")
   })
 }

@@ -132,7 +132,7 @@ fn ask_for_move(edit session: Session) -> Turn? {
   claim before io.read_stdin_line(_) { has_tried_every_move() }
   claim has_tried_every_move()
 
-  // The player only leaves if their last line said so.
+  // The player only leaves if that's the last thing that they asked for.
   claim if succeeds and result is none { last read_command returned :quit }
 
   // Only a move that's accepted costs a turn. No other line changes anything.
@@ -182,7 +182,8 @@ spec fn is_public_answer(text: Str, session: Session) -> Bool {
 }
 
 fn read_command() -> Command {
-  // Any line of text is parsed, and nothing else is taken for a command but the end of input.
+  // Any line of text is parsed, and nothing else is taken for a command but the end of input and
+  // Ctrl-C, which cancels the read.
   claim if last io.read_stdin_line returned some(typed) and typed.utf8() is not none {
     commands.parse.calls.size == 1
   }
@@ -190,10 +191,15 @@ fn read_command() -> Command {
   claim if succeeds {
     (last commands.parse returned command and result == command)
       or (last io.read_stdin_line returned none and result is :quit)
+      or (any io.read_stdin_line failed e { e.reason is :canceled } and result is :quit)
   }
 
-  line = io.read_stdin_line(max_line_bytes) catch io.Error { reason: :too_large, .. } {
-    fail Mistake.unknown
+  line = io.read_stdin_line(max_line_bytes) catch e {
+    match e.reason {
+      :too_large => fail Mistake.unknown
+      :canceled => return :quit
+      else => fail e
+    }
   }
 
   bytes = line else return :quit
