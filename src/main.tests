@@ -210,7 +210,7 @@ test "a normal shark keeps ahead of the seal, and doesn't lunge at a feint" with
       "The seal falls asleep, and drifts to E2.",
       "The shark swims to E3. The seal wakes after a one-turn feint.",
       "The seal climbs from E2, and surfaces with 11 air to spare.",
-      "The shark wins. The seal is out of dives, with only 0 of the 4 rest that it needed.",
+      "The shark wins. The seal is out of dives, with only 0 of the 4 rest it needed.",
     ]
   })
 }
@@ -247,7 +247,7 @@ test "an easy seal naps beside the shark, and is caught" with scenarios {
       "The shark waits at E3.",
       "The seal falls asleep, and drifts to E2.",
       "The shark lunges at F3, and the seal drifts into its jaws.",
-      "The shark wins. It caught the seal napping, with 0 of the 4 rest that it needed.",
+      "The shark wins. It caught the seal napping, with 0 of the 4 rest it needed.",
     ]
   })
 }
@@ -424,5 +424,36 @@ test "other signals end the game with nothing more printed" with scenarios {
     process.signal(signal)
     expect process.wait_for_exit(1s) == exit_code
     expect process.stdout().ends_with("Seal, your move: down, down left or down right?\n")
+  })
+}
+
+test "--help and help fit in 80 columns" with scenarios {
+  options = each("--help", "seal --dives 1 --seed 7")
+  with_tool(() => {
+    shown = run_command(options, input: "help\nquit\n").stdout
+    expect shown.lines().filter(line => line.size > 80) == []
+  })
+}
+
+test "a hint that offers three or more naps breaks after the second" with scenarios {
+  set_time_limit(120s)
+  with_tool(() => {
+    expect play("seal", ["down", "down", "hint"], seed: 2, dives: 2).contains(
+      "\nThe seal's chance is 48%. A perfect player would nap 1 (48%) or nap 2 (27%)\n"
+        + "or nap 3 (15%) or nap 4 (8%) or nap 5 (2%).\n"
+    )
+    expect play("seal", ["down", "down", "down", "hint"], seed: 1, dives: 2).contains(
+      "\nThe seal's chance is 54%. A perfect player would nap 3 (54%) or nap 4 (34%)\n"
+        + "or nap 5 (13%).\n"
+    )
+  })
+}
+
+test "a seal that's out of dives is told the rest it needed" with scenarios {
+  set_time_limit(120s)
+  with_tool(() => {
+    expect run_command("seal --seed 1", input: "down\nclimb\n".repeat(3)).stdout.contains(
+      "\nThe shark wins. The seal is out of dives, with only 0 of the 12 rest it needed.\n"
+    )
   })
 }

@@ -36,5 +36,5 @@ test "a dive is told turn by turn, and leaves out a spent shark" {
     """
 
   expect conclude(:sleepless, referee.scene.position)
-    == "The shark wins. The seal is out of dives, with only 1 of the 4 rest that it needed."
+    == "The shark wins. The seal is out of dives, with only 1 of the 4 rest it needed."
 }
