@@ -1,4 +1,5 @@
 import ./cells { cell }
+import ./lines { wide_lines }
 import ./position { Position }
 import ./positions { every_position }
 
@@ -62,7 +63,7 @@ fn is_whole_sentence(hint: Str) -> Bool {
     and chances.all(chance => chance.to_u64() is some(number) and number <= 100)
 }
 
-test "a hint is a whole sentence with chances from 0% to 100%, in any position and any safe nap" {
+test "a hint is a whole sentence that fits, with chances of 0% to 100%, in any position or safe nap" {
   set_time_limit(120s)
   dives = each(1..=position.most_dives)
   values = Values.new(dives)
@@ -75,5 +76,12 @@ test "a hint is a whole sentence with chances from 0% to 100%, in any position a
     for slept in 1..=now.longest_safe_nap() { hints.add(advise(values, napping(now, slept))) }
   }
 
-  for hint in hints { expect is_whole_sentence(hint) }
+  for hint in hints {
+    expect is_whole_sentence(hint) and wide_lines(hint) == []
+
+    // Any naps after the second go on a line of their own.
+    naps = hint.count("nap ")
+    naps_by_line: List<Int> = if naps > 2 { [2, naps - 2] } else { [naps] }
+    expect hint.lines().map(line => line.count("nap ")) == naps_by_line
+  }
 }

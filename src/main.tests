@@ -1,8 +1,9 @@
 // These tests run the real main on a simulated machine.
-import random { Rng }
+import random
 import tasks
 import unix
 import server/scenarios { run_command, start_command }
+import ./lines { any_line, wide_lines }
 
 // What this game printed before there were levels, with the lists of naps added.
 const watched_before_levels: Str = embed "golden/watch-5-dives-seed-1997.txt"
@@ -374,13 +375,6 @@ test "Ctrl-C while the seal sleeps doesn't list its nap" with scenarios {
   })
 }
 
-// A move for either side, a question or a mistake.
-fn any_line(edit rng: Rng) -> Text {
-  lines =
-    "d,d,d,dl,r,u,w,w,nap 1,nap 3,nap 5!,climb,lunge,look,log,hint,help,when".split(',').list()
-  lines[rng.below(lines.size)]
-}
-
 test "quit, the end of input and Ctrl-C leave any prompt with the same log and replay line"
     with scenarios {
   set_time_limit(120s)
@@ -431,7 +425,7 @@ test "--help and help fit in 80 columns" with scenarios {
   options = each("--help", "seal --dives 1 --seed 7")
   with_tool(() => {
     shown = run_command(options, input: "help\nquit\n").stdout
-    expect shown.lines().filter(line => line.size > 80) == []
+    expect wide_lines(shown) == []
   })
 }
 
@@ -455,5 +449,14 @@ test "a seal that's out of dives is told the rest it needed" with scenarios {
     expect run_command("seal --seed 1", input: "down\nclimb\n".repeat(3)).stdout.contains(
       "\nThe shark wins. The seal is out of dives, with only 0 of the 12 rest it needed.\n"
     )
+  })
+}
+
+test "a game with the longest seed fits in 80 columns, down to its replay line" with scenarios {
+  options =
+    "{each(Role.all).name} --dives 1 --seed {Int.min_value()} --level {each(Level.all).name}"
+  with_tool(() => {
+    result = run_command(options)
+    expect result.exit_code == 0 and wide_lines(result.stdout) == []
   })
 }

@@ -2,6 +2,8 @@ import random
 import system { FakeStdin, FakeStdout }
 import ./commands { Order }
 import ./level { Level }
+import ./lines { any_line, wide_lines }
+import ./position { Position }
 
 // All that's printed for a person who takes over this session and types these lines.
 fn transcript(session: Session, role: Role, typed: Str) -> Text {
@@ -166,5 +168,34 @@ test "a person who asks for the log at every prompt gets the same game" {
 
     expect rest.join("\n") + "\n" == transcript(session, role, lines.join("\n"))
     expect not shown.contains("unfinished")
+  }
+}
+
+test "every line of a random game fits in 80 columns" {
+  set_time_limit(120s)
+  session = Session.new(each(1, position.most_dives), 1, each(Level.all))
+  var rng = random.new(1)
+  for role in Role.all {
+    for _ in 0..20 {
+      typed = List.filled_by(200, _ => any_line(edit rng)).join("\n")
+      expect wide_lines(transcript(session, role, typed)) == []
+    }
+  }
+}
+
+test "every refusal fits in 80 columns" {
+  expect wide_lines(each(Mistake.all).message) == []
+  expect wide_lines(each(Refusal.all).message) == []
+}
+
+test "the board and the closing sentence fit in 80 columns, with any amount of rest" {
+  start = Position.before_first_dive(each(1..=position.most_dives))
+  ending = each(Ending.all)
+
+  // The last dive starts short of the goal, and no nap gives as much as 2 rest for each air.
+  for rest in 0..start.rest_goal() + 2 * position.full_air {
+    now = Position { ..start, dive: start.dives, rest }
+    expect wide_lines(board.draw(Scene { position: now, phase: :seal_turn })) == []
+    expect wide_lines(story.conclude(ending, now)) == []
   }
 }
