@@ -25,6 +25,8 @@
 9. A seed and a set of moves play the same game, however often `log` is typed.
 10. Leaving a prompt by `quit`, Ctrl-D or Ctrl-C gives the same log and replay line. No move can be
     made once the seed has been told.
+11. Every line of every game, and of `--help`, fits in 80 columns. A complaint about a bad option may
+    be longer.
 
 ## Other rules that a player would notice
 
@@ -48,6 +50,8 @@
 - `hint` takes a nap as given, even where a perfect seal would have swum or climbed, and tells how long
   one would sleep if it had to nap there. Once the nap outlasts every such length, it says that a
   perfect seal would have woken by now.
+- A hint that offers three or more naps breaks after the second, and its second line begins with `or`.
+  Other hints take one line.
 - The log lists a dive's naps directly under its `close calls` row, numbered from 1 in each dive. A
   line gives the cell where the seal lay down, the length that it chose, and that nap's own rest.
 - `dodged a lunge` is added only to the nap from which the seal woke just in time. A nap that drowns

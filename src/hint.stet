@@ -37,7 +37,10 @@ fn nap_odds(mix: [F64]) -> Text {
     if odds >= 0.005 { choices.push("nap {at + 1} ({percent(odds)})") }
   }
 
-  choices.join(" or ")
+  if choices.size <= 2 { return choices.join(" or ") }
+
+  // A third wouldn't fit in 80 columns.
+  "{choices[..2].join(" or ")}\nor {choices[2..].join(" or ")}"
 }
 
 // Returns none if a perfect seal that took this nap would never have slept this long.

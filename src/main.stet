@@ -7,12 +7,22 @@ import ./play { Role }
 import ./position { DiveCount }
 import ./session { Session }
 
-// A Nap on the Way Down: a seal must sleep to win, and a shark must guess when it will wake.
+// A Nap on the Way Down: a seal must sleep to win, and a shark must guess
+// when it will wake.
 data Options {
-  role: Role = :seal,       // play the seal or the shark, or watch the computer play both
-  dives: DiveCount = 3,     // how many dives the seal has, needing 4 rest for each
-  seed: Int?,               // replay the computer's luck from an earlier game
-  level: Level = :perfect,  // how well the computer plays
+  // play the seal or the shark, or watch the computer play both
+  role: Role = :seal,
+
+  // how many dives the seal has, needing 4 rest
+  // for each
+  dives: DiveCount = 3,
+
+  // replay the computer's luck from an earlier game
+  seed: Int?,
+
+  // how well the computer plays its side, or
+  // both sides
+  level: Level = :perfect,
 }
 
 Options is cli.Cli {

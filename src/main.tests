@@ -5,7 +5,7 @@ import unix
 import server/scenarios { run_command, start_command }
 import ./lines { any_line, wide_lines }
 
-// What this game printed before there were levels, with the lists of naps added.
+// What this game printed before there were levels, with today's lists of naps and closing sentence.
 const watched_before_levels: Str = embed "golden/watch-5-dives-seed-1997.txt"
 
 fn with_tool(scene: fn()) { scenarios.run(main, autostart: false, scene) }

@@ -40,7 +40,7 @@ fn waking(turn: Turn) -> Text {
 }
 
 pub fn conclude(ending: Ending, now: Position) -> Text {
-  rest = "{now.rest} of the {now.rest_goal()} rest that it needed"
+  rest = "{now.rest} of the {now.rest_goal()} rest it needed"
   match ending {
     :rested => "The seal wins! It hauls out on the beach, with {now.rest} rest."
     :sleepless => "The shark wins. The seal is out of dives, with only {rest}."

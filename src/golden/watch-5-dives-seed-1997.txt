@@ -335,5 +335,5 @@ Nap 6 from B2: 2 turns, caught on turn 2.
 
 o swimming  z asleep  ^ climbing  X caught  * slept in reach  ! dodged a lunge
 
-The shark wins. It caught the seal napping, with 11 of the 20 rest that it needed.
+The shark wins. It caught the seal napping, with 11 of the 20 rest it needed.
 To replay this game: watch --dives 5 --seed 1997
