@@ -35,3 +35,20 @@ grep -q '^nap: ' errors
 status=0
 "$PROGRAM" watch --dives 1 > /dev/full 2> errors || status=$?
 test $status = 101
+
+# A game whose output is lost stops without waiting for another line, and says why.
+stops_when_output_is_lost() {
+  status=0
+  timeout 2 "$PROGRAM" --dives 1 > /dev/full 2> errors || status=$?
+  test $status = 101
+  test "$(cat errors)" = "The program couldn't write its standard output."
+}
+
+yes look | stops_when_output_is_lost
+mkfifo silent
+stops_when_output_is_lost <> silent
+
+# A closed pipe ends it quietly.
+yes look | { "$PROGRAM" --dives 1 2> errors || echo $? > status; } | head -1 > out
+test "$(cat status)" = 141
+test ! -s errors
