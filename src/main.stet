@@ -50,6 +50,12 @@ claim before play.run(_, role) {
   not Console.print called and any cli.read<Options> returned options { role == options.role }
 }
 
+// The game never waits for a line unless all that it has printed has been written out.
+claim never uses Stdin except [io.read_stdin_line]
+claim before io.read_stdin_line(_) {
+  last Stdout.flush returned :done and after Console.print returned _ { Stdout.flush called }
+}
+
 // No move can be made once the seed has been told.
 claim before Session.play_order(_, _, _) { not Options.to_replay called }
 claim before Session.play_computer(_) { not Options.to_replay called }
