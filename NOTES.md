@@ -27,6 +27,7 @@
     made once the seed has been told.
 11. Every line of every game, and of `--help`, fits in 80 columns. A complaint about a bad option may
     be longer.
+12. Once output can't be written, the game stops without waiting for another line.
 
 ## Other rules that a player would notice
 
@@ -59,7 +60,8 @@
 - A nap that ends in a catch gives the turn of the catch in place of its rest. That's the digit of the
   spiral's cell that the shark struck.
 - The end of input is the same as `quit`. The exit code is 0 whoever wins, and 2 for a bad option or
-  input that can't be read. It's 101 if output couldn't be written, and 141 if its pipe was closed.
+  input that can't be read. It's 101 if output couldn't be written, which is said on standard error.
+  A closed pipe ends the program quietly, with 141.
 - After Ctrl-C no more is read, and a line that wasn't finished isn't played. The program ends by that
   signal, so a shell reports 130. Away from a prompt, it first plays on to the next prompt or the end
   of the game, and prints the log and the replay line. A second Ctrl-C ends it at once.

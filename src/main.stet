@@ -52,6 +52,7 @@ claim before play.run(_, role) {
 
 // The game never waits for a line unless all that it has printed has been written out.
 claim never uses Stdin except [io.read_stdin_line]
+
 claim before io.read_stdin_line(_) {
   last Stdout.flush returned :done and after Console.print returned _ { Stdout.flush called }
 }

@@ -65,7 +65,7 @@ pub fn run(edit session: Session, role: Role) {
   }
 
   // The claims below about what's printed would miss any other way of printing.
-  claim never uses Stdout except [Console.print]
+  claim never uses Stdout except [Console.print, Stdout.flush]
   claim never uses Log
 
   Console.print("A Nap on the Way Down. {role.greeting} Level: {session.level.name}.")
@@ -182,8 +182,8 @@ spec fn is_public_answer(text: Str, session: Session) -> Bool {
 }
 
 fn read_command() -> Command {
-  // Any line of text is parsed, and nothing else is taken for a command but the end of input and
-  // Ctrl-C, which cancels the read.
+  // Any line of text is parsed, and nothing else is taken for a command but the end of input,
+  // Ctrl-C, which cancels the read, and lost output.
   claim if last io.read_stdin_line returned some(typed) and typed.utf8() is not none {
     commands.parse.calls.size == 1
   }
@@ -192,7 +192,11 @@ fn read_command() -> Command {
     (last commands.parse returned command and result == command)
       or (last io.read_stdin_line returned none and result is :quit)
       or (any io.read_stdin_line failed e { e.reason is :canceled } and result is :quit)
+      or (last Stdout.flush returned :failed(_) and result is :quit)
   }
+
+  // Nobody can see the prompt. Once main returns, the runtime reports that and exits with 101.
+  if Stdout.flush() is :failed(_) { return :quit }
 
   line = io.read_stdin_line(max_line_bytes) catch e {
     match e.reason {

@@ -9,7 +9,7 @@ import ./position { Position }
 fn transcript(session: Session, role: Role, typed: Str) -> Text {
   var playing = copy session
   var screen = FakeStdout.new()
-  with Stdin = FakeStdin.new(typed), Console = edit screen { run(edit playing, role) }
+  with Stdin = FakeStdin.new(typed), Stdout, Console = edit screen { run(edit playing, role) }
   screen.out.utf8_lossy()
 }
 
