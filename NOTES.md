@@ -2,9 +2,10 @@
 
 ## Open questions
 
-- **Does the log list a nap that's still going on?** A shark can type `log` or `quit` in the middle of
-  one. It isn't listed, since nothing has come of it yet and its length would break rule 3. The other
-  reading would give it a line with no length, such as `Nap 2 from E3: still asleep.`
+- **May `Ctrl-\` print the runtime's stacks?** Signals other than Ctrl-C are meant to have just their
+  usual effect. SIGQUIT does end the program, with 131 and no log. But in a program that can cancel a
+  read, as Ctrl-C needs, Stet's runtime first says on standard error where it was waiting. That's left
+  as it is, since catching SIGQUIT as well doesn't reliably prevent it.
 
 ## Rules that must always hold
 
@@ -55,6 +56,7 @@
   Other hints take one line.
 - The log lists a dive's naps directly under its `close calls` row, numbered from 1 in each dive. A
   line gives the cell where the seal lay down, the length that it chose, and that nap's own rest.
+- A nap that's still going on has no line in the log.
 - `dodged a lunge` is added only to the nap from which the seal woke just in time. A nap that drowns
   the seal is listed like any other.
 - A nap that ends in a catch gives the turn of the catch in place of its rest. That's the digit of the

@@ -10,6 +10,8 @@ spiral that a shark can see coming. Only the seal knows when it will wake.
     tmp/main watch                      # watch the computer play both
     tmp/main seal --dives 1 --seed 7    # a short game, with the same luck each time
 
+Watching or replaying a seed can give its naps away, so a fair game leaves `--seed` out.
+
 ## How to play
 
 The seal has 3 dives in which to get 12 rest, and wins when it surfaces with that much. The shark
@@ -111,8 +113,12 @@ the log report it correctly is only tested.
 - Rest only comes from finished naps, and the seal wins exactly when it surfaces with enough of it.
 - The seal has as many dives as `--dives` asked for. It only runs out after the last, and only
   drowns with too little air to climb.
-- Play goes on until the game ends, a line is read as `quit`, the input ends or the program stops with
-  an error. That a mistyped line or a refused move never causes such an error is only tested.
+- Play goes on until the game ends, a line is read as `quit`, the input ends or is interrupted, output
+  is lost or the program stops with an error. That a mistyped line or a refused move never causes such
+  an error is only tested.
+- No move is made after the replay line, which tells the seed.
+- The game never waits for a line unless all that it has printed has been written out. That it
+  reports lost output, and exits with 101, is only tested.
 - A person only moves their own side. The computer never moves for them, unless their shark is spent.
 - Once a line has been read as a move, that move is made if the rules allow it, unless it would drown
   a seal that didn't insist. Any other line leaves the game as it was.
@@ -139,6 +145,10 @@ The proofs don't say that the program never panics, or that the computer's searc
 - That the seed is only told on the last line, and that each stream of luck moves on after a draw.
 - That the log lists each nap once it has ended, and that a dive's list adds up to the rest in its
   heading. The lists of random games are compared with the moves that were made.
+- That `quit`, Ctrl-D and Ctrl-C give the same log and replay line, and that Ctrl-C plays no unfinished
+  line. Random games are left in all three ways, and so is one at a real terminal.
+- That every line fits in 80 columns: in random games, both helps, every hint, refusal and closing
+  sentence, and the longest replay line.
 - Reading commands other than naps, the exit codes, and whether what's printed is right: the board,
   the outlook of each nap, the story, hints, the log and the suggestion of an easier level.
 

@@ -53,3 +53,5 @@ For the owner to decide. Neither breaks a written rule, and the two questions ab
   at once, so a game with a fresh seed can't be replayed afterward.
 - **Should the help fit in 80 columns?** Its lines run to 94, so the first thing that a player sees
   wraps in a terminal of that width.
+
+The owner has since decided all four questions on this page, and NOTES.md has the rules.

@@ -410,7 +410,7 @@ test "Ctrl-C ends a game that's still answering earlier lines" with scenarios {
   })
 }
 
-test "other signals end the game with nothing more printed" with scenarios {
+test "other signals end the game with no log or replay line" with scenarios {
   (signal, exit_code) = each<(unix.SignalKind, Int)>((:hup, 129), (:quit, 131), (:term, 143))
   with_tool(() => {
     process = start_command("--dives 1")
