@@ -132,7 +132,7 @@ fn ask_for_move(edit session: Session) -> Turn? {
   claim before io.read_stdin_line(_) { has_tried_every_move() }
   claim has_tried_every_move()
 
-  // The player only leaves if that's the last thing that they asked for.
+  // The player only leaves if the last command was taken for `quit`.
   claim if succeeds and result is none { last read_command returned :quit }
 
   // Only a move that's accepted costs a turn. No other line changes anything.
