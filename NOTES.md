@@ -1,12 +1,5 @@
 # Notes
 
-## Open questions
-
-- **May `Ctrl-\` print the runtime's stacks?** Signals other than Ctrl-C are meant to have just their
-  usual effect. SIGQUIT does end the program, with 131 and no log. But in a program that can cancel a
-  read, as Ctrl-C needs, Stet's runtime first says on standard error where it was waiting. That's left
-  as it is, since catching SIGQUIT as well doesn't reliably prevent it.
-
 ## Rules that must always hold
 
 1. A sleeping seal follows its spiral for exactly the turns it chose. Nothing steers it or wakes it,
@@ -22,10 +15,12 @@
 6. A line that the game refuses costs no turn and changes nothing.
 7. The level changes only the computer's choices. In the same position, the allowed moves, their
    results, the board, the outlook and the hint are the same at every level.
-8. The rest in a dive's list of naps adds up to the gain in its heading.
-9. A seed and a set of moves play the same game, however often `log` is typed.
-10. Leaving a prompt by `quit`, Ctrl-D or Ctrl-C gives the same log and replay line. No move can be
-    made once the seed has been told.
+8. The log lists each nap once it has ended, with that nap's own rest, so a dive's list adds up to the
+   gain in its heading.
+9. A seed and a set of moves play the same game, however often `log` is typed. The seed would give away
+   the computer's choices, so it's only told on the last line, and no move can be made after that.
+10. `quit`, the end of input (Ctrl-D) and Ctrl-C leave any prompt with the same log and replay line.
+    After Ctrl-C no more is read, and a line that wasn't finished isn't played.
 11. Every line of every game, and of `--help`, fits in 80 columns. A complaint about a bad option may
     be longer.
 12. Once output can't be written, the game stops without waiting for another line.
@@ -46,7 +41,7 @@
   it never runs out of dives, and a shark can only beat it by catching it.
 - An easy or normal shark measures the way to its aim as reach is measured, and ties go in the order
   wait, down, right, left, up. After a fifth turn of sleep, a normal one aims at the seal itself.
-- The first line ends with the level. The replay line is last, and names any level but `perfect`.
+- The first line ends with the level. The replay line names any level but `perfect`.
 - When a person loses at perfect or normal, the line before the replay line suggests the next level
   down. Nothing is suggested after a win, a quit, a watched game or a loss at easy.
 - `hint` takes a nap as given, even where a perfect seal would have swum or climbed, and tells how long
@@ -54,20 +49,9 @@
   perfect seal would have woken by now.
 - A hint that offers three or more naps breaks after the second, and its second line begins with `or`.
   Other hints take one line.
-- The log lists a dive's naps directly under its `close calls` row, numbered from 1 in each dive. A
-  line gives the cell where the seal lay down, the length that it chose, and that nap's own rest.
-- A nap that's still going on has no line in the log.
-- `dodged a lunge` is added only to the nap from which the seal woke just in time. A nap that drowns
-  the seal is listed like any other.
-- A nap that ends in a catch gives the turn of the catch in place of its rest. That's the digit of the
-  spiral's cell that the shark struck.
-- The end of input is the same as `quit`. The exit code is 0 whoever wins, and 2 for a bad option or
-  input that can't be read. It's 101 if output couldn't be written, which is said on standard error.
-  A closed pipe ends the program quietly, with 141.
-- After Ctrl-C no more is read, and a line that wasn't finished isn't played. The program ends by that
-  signal, so a shell reports 130. Away from a prompt, it first plays on to the next prompt or the end
-  of the game, and prints the log and the replay line. A second Ctrl-C ends it at once.
-- Other signals, such as a hangup, end the program with no log and no replay line.
-- The seed is printed only when the game is over, since it would give away the computer's choices.
-  A fresh one has up to 19 digits, since a shark could search for a short one.
-- A person playing the shark may still give a short `--seed`, so that any game can be replayed.
+- Away from a prompt, Ctrl-C plays on to the next prompt or the end of the game, and then prints the log
+  and the replay line. A second Ctrl-C, or another signal such as a hangup, ends the program at once
+  with neither. `Ctrl-\` may also print the runtime's stacks on standard error.
+- The exit code is 0 whoever wins, and 2 for a bad option or input that can't be read. It's 101 if
+  output couldn't be written, which is said on standard error. After Ctrl-C the program ends by that
+  signal, so a shell reports 130. A closed pipe ends it quietly, with 141.

@@ -10,7 +10,8 @@ spiral that a shark can see coming. Only the seal knows when it will wake.
     tmp/main watch                      # watch the computer play both
     tmp/main seal --dives 1 --seed 7    # a short game, with the same luck each time
 
-Watching or replaying a seed can give its naps away, so a fair game leaves `--seed` out.
+Each game draws a fresh seed of up to 19 digits. Either side may give any `--seed` instead, so that any
+game can be replayed. Watching or replaying a seed can give its naps away, so a fair game leaves it out.
 
 ## How to play
 
@@ -47,8 +48,10 @@ columns form a ring, so G is next to A. The players take turns.
 
 Ctrl-D and Ctrl-C leave a game as `quit` does, with its log and a line of options to replay it.
 
-Under each chart, the log lists the dive's naps that have ended: where the seal lay down, the length
-that it chose, and what came of it. A nap from which it woke just in time adds `dodged a lunge`.
+Directly under each chart, the log lists the dive's naps that have ended, numbered from 1. A line says
+where the seal lay down, the length that it chose and the rest that it got, even if it then drowned. A
+nap from which it woke just in time adds `dodged a lunge`. One that ended in a catch gives the turn of
+the catch in place of the rest, which is the digit of the cell that the shark struck.
 
     Nap 1 from D2: 1 turn, +0 rest.
     Nap 2 from E2: 3 turns, +2 rest.
