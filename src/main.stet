@@ -80,11 +80,23 @@ fn run() -> u8 {
   options = cli.read<Options>("nap") catch e { return cli.report(e) }
   seed = options.seed else Random.below(Int.max_value())
   var session = Session.new(options.dives, seed, options.level)
-  play.run(edit session, options.role) catch e { return io.report(2, "nap: {e}") }
+  play.run(edit session, options.role) catch e {
+    return match e {
+      io.Error(error) => io.report(2, "nap: {error}")
+      play.ClosedPipe(_) => end_by_closed_pipe()
+    }
+  }
 
   // This comes last, since it would give away the computer's choices.
   Console.print("To replay this game: {options.to_replay(seed)}")
   0
+}
+
+// A print to a closed pipe ends the program quietly, by SIGPIPE. A flush only reports it, and the
+// runtime then complains of any further print. So this ends the program in the same way as a print.
+fn end_by_closed_pipe() -> u8 {
+  Signals.exit_with_signal(:pipe)
+  141
 }
 
 fn Options.to_replay(self, seed: Int) -> Text {

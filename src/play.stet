@@ -14,6 +14,9 @@ const help: Str = embed "help.txt"
 // No command is anywhere near this long, so a longer line is answered like any other unknown one.
 const max_line_bytes = 4096
 
+// Whoever was reading the output has closed it, as `head` does.
+pub type ClosedPipe {}
+
 pub table Role | greeting: Str {
   seal         | "You are the seal."
   shark        | "You are the shark."
@@ -160,6 +163,7 @@ fn ask_for_move(edit session: Session) -> Turn? {
         Mistake(mistake) => Console.print(mistake.message)
         Refusal(refusal) => Console.print(refusal.message)
         io.Error(error) => fail error
+        ClosedPipe(closed) => fail closed
       }
     }
   }
@@ -195,8 +199,13 @@ fn read_command() -> Command {
       or (last Stdout.flush returned :failed(_) and result is :quit)
   }
 
-  // Nobody can see the prompt. Once main returns, the runtime reports that and exits with 101.
-  if Stdout.flush() is :failed(_) { return :quit }
+  match Stdout.flush() {
+    :done => {}
+    :failed(:closed) => fail ClosedPipe {}
+
+    // Nobody can see the prompt. Once main returns, the runtime reports that and exits with 101.
+    :failed(_) => return :quit
+  }
 
   line = io.read_stdin_line(max_line_bytes) catch e {
     match e.reason {

@@ -48,7 +48,15 @@ yes look | stops_when_output_is_lost
 mkfifo silent
 stops_when_output_is_lost <> silent
 
-# A closed pipe ends it quietly.
-yes look | { "$PROGRAM" --dives 1 2> errors || echo $? > status; } | head -1 > out
-test "$(cat status)" = 141
-test ! -s errors
+# A closed pipe ends it quietly. The arguments are the command that reads the pipe.
+ends_quietly_after() {
+  rm -f status
+  yes look | { "$PROGRAM" --dives 1 2> errors || echo $? > status; } | "$@" > out
+  test "$(cat status)" = 141
+  test ! -s errors
+}
+
+ends_quietly_after head -1
+
+# This reader lets the pipe fill, and so closes it while the game is flushing a prompt.
+ends_quietly_after sh -c 'head -500; sleep 1'
