@@ -1,4 +1,4 @@
-import ./cells { cell }
+import ./helpers { cell }
 
 test parse {
   ""            => :look

@@ -1,8 +1,7 @@
 import ./board
-import ./cells { cell }
 import ./computer_shark { Shark }
 import ./game { Ending, Game }
-import ./positions { every_position }
+import ./helpers { diving, every_position }
 import ./sea
 
 type Hunter = perfect | aimless | eager
@@ -56,7 +55,7 @@ test "the seal never drowns, and wins as often as its values say, or more agains
 
 test "the seal climbs when it is rested or has no hope, and sleeps when the shark is spent" {
   values = Values.new(1)
-  now = Position { ..Position.before_first_dive(1), dive: 1, seal: cell("C3"), air: 9 }
+  now = diving("C3", "A3", air: 9, dives: 1)
   expect strategy(values, Position { ..now, rest: 4 }) == :play(:climb)
   expect strategy(values, Position { ..now, air: 7 }) == :play(:climb)
   expect strategy(values, Position { ..now, has_lunge: false }) == :play(:nap(4))
@@ -64,15 +63,7 @@ test "the seal climbs when it is rested or has no hope, and sleeps when the shar
 
 // A dive gives 8 rest at most, so a seal that climbs with 3 of its 12 has already lost.
 test "the seal takes the nap that it needs, even if its last dive will be just as desperate" {
-  now = Position {
-    ..Position.before_first_dive(3),
-    dive: 2,
-    rest: 3,
-    air: 5,
-    seal: cell("A2"),
-    shark: cell("A4"),
-  }
-
+  now = diving("A2", "A4", air: 5, dives: 3, dive: 2, rest: 3)
   var rng = random.new(1)
   expect choose(:perfect, Values.new(3), now, edit rng) == :nap(2)
 }
@@ -137,10 +128,6 @@ test "the seal's moves are allowed, and never throw away its last hope, in any p
   }
 }
 
-fn diving(seal: Str, shark: Str, air: position.Air) -> Position {
-  Position { ..Position.before_first_dive(1), dive: 1, seal: cell(seal), shark: cell(shark), air }
-}
-
 // Expects each length of nap, from 1 to 5, so many times in 24.
 fn expect_naps(level: Level, now: Position, shares: [Int]) {
   values = Values.new(1)
@@ -154,17 +141,18 @@ fn expect_naps(level: Level, now: Position, shares: [Int]) {
 }
 
 test "an easy seal draws evenly from the restful naps that it can afford, or climbs" {
-  expect_naps(:easy, diving("D2", "E3", air: 14), [0, 6, 6, 6, 6])
-  expect_naps(:easy, Position { ..diving("D2", "E3", air: 14), has_lunge: false }, [0, 6, 6, 6, 6])
-  expect_naps(:easy, diving("D3", "E3", air: 9), [0, 8, 8, 8, 0])
-  expect_naps(:easy, diving("D6", "E3", air: 9), [0, 24, 0, 0, 0])
+  hunted = diving("D2", "E3", air: 14, dives: 1)
+  expect_naps(:easy, hunted, [0, 6, 6, 6, 6])
+  expect_naps(:easy, Position { ..hunted, has_lunge: false }, [0, 6, 6, 6, 6])
+  expect_naps(:easy, diving("D3", "E3", air: 9, dives: 1), [0, 8, 8, 8, 0])
+  expect_naps(:easy, diving("D6", "E3", air: 9, dives: 1), [0, 24, 0, 0, 0])
 
   var rng = random.new(1)
-  expect choose(:easy, Values.new(1), diving("D6", "E3", air: 8), edit rng) == :climb
+  expect choose(:easy, Values.new(1), diving("D6", "E3", air: 8, dives: 1), edit rng) == :climb
 }
 
 test "a normal seal takes the longest safe nap, and feints half of the time if there's none" {
-  hunted = diving("D3", "E3", air: 13)
+  hunted = diving("D3", "E3", air: 13, dives: 1)
   expect_naps(:normal, hunted, [12, 3, 3, 3, 3])
   expect_naps(:normal, Position { ..hunted, air: 7 }, [12, 6, 6, 0, 0])
   expect_naps(:normal, Position { ..hunted, has_lunge: false }, [0, 0, 0, 0, 24])

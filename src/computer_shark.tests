@@ -1,6 +1,5 @@
-import ./cells { cell }
 import ./game { Event, Game }
-import ./positions { every_position }
+import ./helpers { cell, diving, every_position, napping }
 
 // The seal swims straight down and naps. Returns the shark's moves during the nap, and how it
 // ended.
@@ -63,8 +62,8 @@ test "a seal that just takes the nap it needs wins no more often than a perfect 
 fn expect_plan_is_allowed(values: Values, start: Position, plan: Plan) {
   var shark = Shark.new(random.new(0)), cell = start.shark
   for slept in 1..=min(sea.longest_nap, start.air) {
-    now = Position { ..start.after_drift(slept), shark: cell }
-    scene = Scene { position: now, phase: :asleep(Nap { start, slept }) }
+    var scene = napping(start, slept)
+    scene.position.shark = cell
 
     // On the first turn, `choose` would draw a plan of its own.
     shark.plan = plan
@@ -74,7 +73,7 @@ fn expect_plan_is_allowed(values: Values, start: Position, plan: Plan) {
       shark.choose(:perfect, values, scene)
     }
 
-    expect now.refuse_shark(move, scene.target()) is none
+    expect scene.position.refuse_shark(move, scene.target()) is none
     :swim(to) = move else return
     cell = to
   }
@@ -98,19 +97,13 @@ test "the shark's moves are allowed in any position, whichever plan it draws" {
   }
 }
 
-// The seal is awake in this cell, or fell asleep in it so many turns ago.
-fn hunting(seal: Cell, slept: Int, shark: Cell) -> Scene {
-  start = Position { ..Position.before_first_dive(1), dive: 1, seal, shark, air: 16 - seal.depth }
-  if slept == 0 { return Scene { position: start, phase: :shark_turn } }
-  Scene { position: start.after_drift(slept), phase: :asleep(Nap { start, slept }) }
-}
-
 test "an easy shark lunges one time in six, and a normal one more often as the nap goes on" {
   (level, twelfths) = each((Level.easy, [2, 2, 2, 2, 0]), (Level.normal, [0, 3, 6, 9, 0]))
   values = Values.new(1)
   var shark = Shark.new(random.new(1))
   for at, share in twelfths {
-    scene = hunting(cell("D2"), at + 1, sea.spiral(cell("D2"), at + 1))
+    var scene = napping(diving("D2", "D2", air: 14, dives: 1), slept: at + 1)
+    scene.position.shark = scene.position.seal
     moves = List.filled_by(12_000, _ => shark.choose(level, values, scene))
 
     // Four standard deviations are at most 220 lunges.
@@ -152,8 +145,14 @@ test "easy and normal sharks follow their habits from any cell, and only wait on
   var shark = Shark.new(random.new(1))
   for seal in sea.underwater_cells {
     for from in sea.underwater_cells {
+      start = diving("{seal}", "{from}", air: 16 - seal.depth, dives: 1)
       for slept in 0..=5 {
-        var scene = hunting(seal, slept, from)
+        var scene = if slept == 0 {
+          Scene { position: start, phase: :shark_turn }
+        } else {
+          napping(start, slept)
+        }
+
         move = shark.choose(level, values, scene)
         expect scene.position.refuse_shark(move, scene.target()) is none
         expect move is :lunge or move == :swim(habitual_stroke(level, scene.position, slept))

@@ -1,6 +1,6 @@
 import random { Rng }
-import ./cells { cell }
 import ./game { Game }
+import ./helpers { cell, listed_naps }
 import ./position { SealMove, SharkMove }
 
 test "the log charts each dive's depth, rest and close calls" {
@@ -65,17 +65,7 @@ fn any_seal_move(referee: Game, edit rng: Rng) -> SealMove {
 
 fn any_shark_move(referee: Game, edit rng: Rng) -> SharkMove {
   if referee.scene.can_lunge() and rng.chance(0.3) { return :lunge }
-  referee.wait()
-}
-
-fn Game.wait(self) -> SharkMove { :swim(@scene.position.shark) }
-
-// The lines under each dive's `close calls` row.
-fn listed_naps(log: Str) -> List<List<Text>> {
-  log.split_text("\n\n").filter_map(chart => {
-    from_row = try chart.cut_text("\nclose calls |").1
-    from_row.split('\n').list()[1..].map(line => copy line)
-  })
+  :swim(referee.scene.position.shark)
 }
 
 // The number in each "+4 rest".
@@ -121,7 +111,7 @@ test "in random games, each nap is listed once it ends, and the rest adds up to 
         history.push(referee.start_dive(rng.below(7)))
         model.push([])
       } else if referee.scene.phase is :shark_turn {
-        history.push(referee.move_shark(referee.wait()))
+        history.push(referee.move_shark(:swim(referee.scene.position.shark)))
       } else {
         move = any_seal_move(referee, edit rng)
         if referee.scene.position.refuse_seal(move) is not none { continue }

@@ -1,10 +1,6 @@
 import random
-import ./cells { cell }
+import ./helpers { diving }
 import ./values { Values }
-
-fn diving(seal: Cell, shark: Cell, air: position.Air) -> Position {
-  Position { ..Position.before_first_dive(1), dive: 1, seal, shark, air }
-}
 
 fn solved(start: Position, worth: fn(Position) -> F64) -> Duel {
   solve(start, worth) else panic("the seal can afford a nap")
@@ -13,17 +9,17 @@ fn solved(start: Position, worth: fn(Position) -> F64) -> Duel {
 fn is_near(a: F64, b: F64) -> Bool { (a - b).abs() < 1e-3 }
 
 test "there is no duel where the seal can't afford a nap" {
-  expect solve(diving(cell("A1"), cell("D3"), 15), _ => 1.0) is none
-  expect solve(diving(cell("A6"), cell("D3"), 6), _ => 1.0) is none
+  expect solve(diving("A1", "D3", air: 15, dives: 1), _ => 1.0) is none
+  expect solve(diving("A6", "D3", air: 6, dives: 1), _ => 1.0) is none
 }
 
 test "a seal that only wants rest sleeps until just before the shark can strike" {
-  duel = solved(diving(cell("A6"), cell("F3"), 16), woken => F64(woken.rest) / 6.0)
+  duel = solved(diving("A6", "F3", air: 16, dives: 1), woken => F64(woken.rest) / 6.0)
   expect is_near(duel.length_mix[3], 1.0) and is_near(duel.value, 4.0 / 6.0)
 }
 
 test "when a wasted lunge is as good as a rest, each side tosses a coin" {
-  start = diving(cell("A4"), cell("C5"), 7)
+  start = diving("A4", "C5", air: 7, dives: 1)
   duel = solved(start, woken => if woken.rest > 0 or not woken.has_lunge { 1.0 } else { 0.0 })
   expect is_near(duel.value, 0.5)
   expect duel.length_mix.size == 2 and duel.length_mix.all(odds => is_near(odds, 0.5))
@@ -31,7 +27,7 @@ test "when a wasted lunge is as good as a rest, each side tosses a coin" {
 
 test "a seal that is sure to be caught still tries the nap that it needs" {
   duel =
-    solved(diving(cell("A2"), cell("C3"), 14), woken => if woken.rest == 4 { 1.0 } else { 0.0 })
+    solved(diving("A2", "C3", air: 14, dives: 1), woken => if woken.rest == 4 { 1.0 } else { 0.0 })
   expect is_near(duel.value, 0.0) and is_near(duel.length_mix[3], 1.0)
 }
 
@@ -80,7 +76,7 @@ test "neither side can beat the other's mix" (seed: u16) {
   var rng = random.new(seed)
   seal = Cell { column: rng.below(7), depth: rng.between(2, 7) }
   shark = Cell { column: rng.below(7), depth: rng.between(1, 7) }
-  start = diving(seal, shark, rng.between(seal.depth + 1, 16))
+  start = diving("{seal}", "{shark}", air: rng.between(seal.depth + 1, 16), dives: 1)
   duel = solved(start, woken => arbitrary_worth(seed, woken))
 
   expect is_near(worst_for_seal(start, seed, duel.length_mix, 1, shark), duel.value)

@@ -1,6 +1,6 @@
-import ./cells { cell }
+import ./helpers { cell }
 
-fn Game.wait(edit self) -> Event { @move_shark(:swim(@scene.position.shark)).event }
+fn Game.let_shark_wait(edit self) -> Event { @move_shark(:swim(@scene.position.shark)).event }
 
 // The seal swims straight down column D, while the shark waits at depth 3.
 fn descended(depth: Int, shark_column: Column, dives: DiveCount = 1) -> Game {
@@ -8,7 +8,7 @@ fn descended(depth: Int, shark_column: Column, dives: DiveCount = 1) -> Game {
   _ = game.start_dive(shark_column)
   for row in 1..=depth {
     _ = game.move_seal(:swim(cell("D{row}")))
-    expect game.wait() == :stalked
+    expect game.let_shark_wait() == :stalked
   }
 
   game
@@ -21,7 +21,7 @@ test "a nap follows the spiral for exactly its length" {
   var path: List<Text> = []
   while game.scene.phase is :asleep(_) {
     path.push("{game.scene.position.seal}")
-    _ = game.wait()
+    _ = game.let_shark_wait()
   }
 
   spiral: List<Text> = ["E2", "F3", "G3", "A4", "B4"]
@@ -47,7 +47,7 @@ test "a lunge misses a seal that wakes, and spends the shark until the next dive
 
   _ = game.move_seal(:nap(2))
   expect game.move_shark(:lunge) fails :shark_is_spent
-  expect [game.wait(), game.wait()] == [Event.slept_on, :woke]
+  expect [game.let_shark_wait(), game.let_shark_wait()] == [Event.slept_on, :woke]
 
   _ = game.move_seal(:climb)
   after = game.start_dive(5).after.position
@@ -57,14 +57,14 @@ test "a lunge misses a seal that wakes, and spends the shark until the next dive
 test "there is nothing to lunge at on the last turn of the longest nap" {
   var game = descended(2, 2)
   _ = game.move_seal(:nap(5))
-  for _ in 0..4 { _ = game.wait() }
+  for _ in 0..4 { _ = game.let_shark_wait() }
   expect game.move_shark(:lunge) fails :no_target
 }
 
 test "sleeping within the shark's reach is noticed" {
   var game = descended(2, 2)
   _ = game.move_seal(:nap(5))
-  expect List.filled_by(5, _ => game.wait())
+  expect List.filled_by(5, _ => game.let_shark_wait())
     == [Event.slept_near, :slept_near, :slept_on, :slept_near, :woke]
 }
 
@@ -72,7 +72,7 @@ test "the seal wins on surfacing with enough rest, and loses when its dives run 
   (length, ending) = each((4, Ending.rested), (3, Ending.sleepless))
   var game = descended(2, 0)
   _ = game.move_seal(:nap(length))
-  for _ in 0..length { _ = game.wait() }
+  for _ in 0..length { _ = game.let_shark_wait() }
   expect game.scene.phase == :seal_turn
   expect game.move_seal(:climb).after.phase == :over(ending)
 }
@@ -81,8 +81,8 @@ test "a nap that leaves too little air runs its course, and then the seal drowns
   (length, phase) = each((3, Phase.seal_turn), (4, Phase.over(:drowned)))
   var game = descended(6, 0)
   _ = game.move_seal(:nap(length))
-  for _ in 1..length { expect game.wait() == :slept_on }
-  expect game.wait() == :woke
+  for _ in 1..length { expect game.let_shark_wait() == :slept_on }
+  expect game.let_shark_wait() == :woke
   expect game.scene.phase == phase
 }
 
@@ -90,7 +90,7 @@ test "a seal that lingers too long drowns" {
   var game = descended(7, 0)
   for _ in 0..2 {
     _ = game.move_seal(:swim(cell("D7")))
-    _ = game.wait()
+    _ = game.let_shark_wait()
   }
 
   expect game.move_seal(:swim(cell("D7"))).after.phase == :over(:drowned)

@@ -1,29 +1,16 @@
-import ./cells { cell }
-import ./lines { wide_lines }
+import ./helpers { cell, diving, every_position, napping, wide_lines }
 import ./position { Position }
-import ./positions { every_position }
 
 // The seal needs one more rest, and has the air for one feint before a nap of two turns.
-fn last_chance() -> Position {
-  Position {
-    ..Position.before_first_dive(1),
-    dive: 1,
-    rest: 3,
-    air: 6,
-    seal: cell("A2"),
-    shark: cell("C3"),
-  }
-}
+fn last_chance() -> Position { diving("A2", "C3", air: 6, dives: 1, rest: 3) }
 
 test "a hint gives the odds of a guessing game to either side" {
   values = Values.new(1)
   start = last_chance()
   expect advise(values, Scene { position: start, phase: :seal_turn })
     == "The seal's chance is 50%. A perfect player would nap 1 (50%) or nap 2 (50%)."
-  expect advise(values, Scene {
-    position: start.after_drift(1),
-    phase: :asleep(Nap { start, slept: 1 }),
-  }) == "A perfect seal would sleep on 50% of the time."
+  expect advise(values, napping(start, slept: 1))
+    == "A perfect seal would sleep on 50% of the time."
 }
 
 test "a hint names the best move when there is just one" {
@@ -49,10 +36,6 @@ test "a hint says when a perfect seal would never have slept this long" {
   )
 
   expect advise(Values.new(1), napping(start, slept)) == expected
-}
-
-fn napping(start: Position, slept: Int) -> Scene {
-  Scene { position: start.after_drift(slept), phase: :asleep(Nap { start, slept }) }
 }
 
 fn is_whole_sentence(hint: Str) -> Bool {

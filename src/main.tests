@@ -3,7 +3,7 @@ import random
 import tasks
 import unix
 import server/scenarios { run_command, start_command }
-import ./lines { any_line, wide_lines }
+import ./helpers { any_line, listed_naps, wide_lines }
 
 // What this game printed before there were levels, with today's lists of naps and closing sentence.
 const watched_before_levels: Str = embed "golden/watch-5-dives-seed-1997.txt"
@@ -268,14 +268,6 @@ test "--help and help both name the levels" with scenarios {
   })
 }
 
-// The lines between each `close calls` row and the next blank line, in every log that was shown.
-fn nap_lists(shown: Str) -> List<Text> {
-  shown.split_text("\n\n").filter_map(paragraph => {
-    from_row = try paragraph.cut_text("\nclose calls |").1
-    copy from_row.cut('\n').1 else ""
-  })
-}
-
 test "a nap is listed under its chart, both on request and at the end" with scenarios {
   with_tool(() => {
     shown = play_at(:easy, "seal", ["down", "down", "down", "nap 4", "log", "climb"])
@@ -287,7 +279,7 @@ test "a shark that catches the seal is told how long the nap was to be" with sce
   with_tool(() => {
     shown = play_at(:easy, "shark", ["wait", "wait", "lunge"])
     expect shown.contains("The shark lunges at F3, and the seal drifts into its jaws.")
-    expect nap_lists(shown) == ["Nap 1 from D2: 4 turns, caught on turn 2."]
+    expect listed_naps(shown) == [["Nap 1 from D2: 4 turns, caught on turn 2."]]
   })
 }
 
@@ -295,7 +287,7 @@ test "a person's seal that's caught is listed with the length that they typed" w
   with_tool(() => {
     shown = run_command("seal --level normal --dives 1 --seed 2", input: "down\ndown\nnap 5").stdout
     expect shown.contains("The shark lunges at A4, and the seal drifts into its jaws.")
-    expect nap_lists(shown) == ["Nap 1 from D2: 5 turns, caught on turn 4."]
+    expect listed_naps(shown) == [["Nap 1 from D2: 5 turns, caught on turn 4."]]
   })
 }
 
@@ -303,15 +295,15 @@ test "the list says which nap dodged a lunge" with scenarios {
   with_tool(() => {
     shown = play_at(:easy, "shark", ["wait", "wait", "right", "right", "right", "lunge"])
     expect shown.contains("The shark lunges at B4, and bites on water!")
-    expect nap_lists(shown) == ["Nap 1 from D2: 4 turns, +4 rest, dodged a lunge."]
+    expect listed_naps(shown) == [["Nap 1 from D2: 4 turns, +4 rest, dodged a lunge."]]
   })
 }
 
 test "a dive without naps has no list, and each nap is listed with its own rest" with scenarios {
   with_tool(() => {
     typed = "down\nclimb\ndown\ndown\ndown\nnap 4\nnap 3\nclimb"
-    expect nap_lists(run_command("seal --level easy --dives 2 --seed 7", input: typed).stdout)
-      == ["", "Nap 1 from D3: 4 turns, +4 rest.\nNap 2 from A5: 3 turns, +2 rest."]
+    expect listed_naps(run_command("seal --level easy --dives 2 --seed 7", input: typed).stdout)
+      == [[], ["Nap 1 from D3: 4 turns, +4 rest.", "Nap 2 from A5: 3 turns, +2 rest."]]
   })
 }
 
@@ -319,17 +311,17 @@ test "a nap that drowns the seal is listed like any other" with scenarios {
   with_tool(() => {
     shown = play_at(:easy, "seal", ["down", "down", "down", "nap 4", "nap 4!"])
     expect shown.contains("The seal drowns")
-    expect nap_lists(shown)
-      == ["Nap 1 from D3: 4 turns, +4 rest.\nNap 2 from A5: 4 turns, +4 rest."]
+    expect listed_naps(shown)
+      == [["Nap 1 from D3: 4 turns, +4 rest.", "Nap 2 from A5: 4 turns, +4 rest."]]
   })
 }
 
 test "naps are numbered from 1 in each dive" with scenarios {
   with_tool(() => {
     shown = run_command("watch --level normal --dives 2 --seed 1").stdout
-    expect nap_lists(shown) == [
-      "Nap 1 from D3: 1 turn, +0 rest.\nNap 2 from E3: 5 turns, +6 rest.",
-      "Nap 1 from C3: 1 turn, +0 rest.\nNap 2 from D3: 5 turns, +6 rest.",
+    expect listed_naps(shown) == [
+      ["Nap 1 from D3: 1 turn, +0 rest.", "Nap 2 from E3: 5 turns, +6 rest."],
+      ["Nap 1 from C3: 1 turn, +0 rest.", "Nap 2 from D3: 5 turns, +6 rest."],
     ]
     expect shown.contains("+6 rest.\n\nLog of dive 2:")
   })
@@ -338,7 +330,7 @@ test "naps are numbered from 1 in each dive" with scenarios {
 test "a nap isn't listed while it's going on, even if the shark leaves" with scenarios {
   with_tool(() => {
     shown = play_at(:easy, "shark", ["wait", "wait", "log", "wait", "log", "quit"])
-    expect shown.contains("The seal sleeps on") and nap_lists(shown) == ["", "", ""]
+    expect shown.contains("The seal sleeps on") and listed_naps(shown) == [[], [], []]
   })
 }
 
@@ -357,7 +349,7 @@ test "Ctrl-C prints what quit would, and a line that wasn't finished isn't playe
   with_tool(() => {
     shown =
       interrupt("seal --level easy --dives 1 --seed 7", "down\ndown\ndown\nnap 4\n{unfinished}")
-    expect nap_lists(shown) == ["Nap 1 from D3: 4 turns, +4 rest."]
+    expect listed_naps(shown) == [["Nap 1 from D3: 4 turns, +4 rest."]]
     expect shown.lines().last_items(2) == [
       "You leave the game unfinished.",
       "To replay this game: seal --dives 1 --seed 7 --level easy",
@@ -370,7 +362,7 @@ test "Ctrl-C while the seal sleeps doesn't list its nap" with scenarios {
   with_tool(() => {
     shown = interrupt("shark --level easy --dives 1 --seed 7", "wait\nwait\n")
     (_, some(log)) = shown.cut_text("Log of dive 1:") else panic("no log")
-    expect log.cut_text("\n\n").0.count("z") == 1 and nap_lists(shown) == [""]
+    expect log.cut_text("\n\n").0.count("z") == 1 and listed_naps(shown) == [[]]
     expect shown.ends_with("\nTo replay this game: shark --dives 1 --seed 7 --level easy\n")
   })
 }

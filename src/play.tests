@@ -1,8 +1,8 @@
 import random
 import system { FakeStdin, FakeStdout }
 import ./commands { Order }
+import ./helpers { any_line, wide_lines }
 import ./level { Level }
-import ./lines { any_line, wide_lines }
 import ./position { Position }
 
 // All that's printed for a person who takes over this session and types these lines.

@@ -1,4 +1,4 @@
-import ./cells { cell }
+import ./helpers { cell }
 
 fn whole_spiral(start: Str) -> Text {
   List.filled_by(longest_nap, index => "{spiral(cell(start), index + 1)}").join(" ")

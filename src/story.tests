@@ -1,5 +1,5 @@
-import ./cells { cell }
 import ./game { Game }
+import ./helpers { cell }
 
 test "a dive is told turn by turn, and leaves out a spent shark" {
   var referee = Game.new(1)
