@@ -5,18 +5,41 @@ import unix
 import server/scenarios { run_command, start_command }
 import ./helpers { any_line, listed_naps, wide_lines }
 
-// What this game printed before there were levels, with today's lists of naps and closing sentence.
-const watched_before_levels: Str = embed "golden/watch-5-dives-seed-1997.txt"
+// All that this game prints. It only needs editing when a change is meant to alter that.
+const watched_game: Str = embed "golden/watch-5-dives-seed-1997.txt"
 
 fn with_tool(scene: fn()) { scenarios.run(main, autostart: false, scene) }
+
+// Runs a game with these options, types the lines, and returns all that was printed.
+fn play(options: Str, lines: [Str] = []) -> Text {
+  result = run_command(options, input: lines.join("\n"))
+  expect result.exit_code == 0 and result.stderr == ""
+  result.stdout
+}
+
+// Types the text, and presses Ctrl-C once the game has answered it. Returns all that was printed.
+fn interrupt(options: Str, typed: Str) -> Text {
+  process = start_command(options)
+  process.type_text(typed)
+  _ = tasks.sleep(1s)
+  process.signal(:int)
+  expect process.wait_for_exit(1s) == 130 and process.stderr() == ""
+  process.stdout()
+}
+
+// The lines that tell what happened, from the start of the first dive.
+fn story_of(shown: Str) -> List<Str> {
+  start = shown.find_bytes("The seal takes a last breath") else panic("no dive")
+  shown[start..].lines().filter(line => line.starts_with("The "))
+}
 
 test "the computer plays itself to the end, and the seed replays the game" with scenarios {
   option = each("", " --level easy", " --level normal")
   with_tool(() => {
-    first = run_command("watch --dives 1{option}")
-    expect first.exit_code == 0 and first.stdout.contains(" wins")
-    (_, some(options)) = first.stdout.trim().cut_text("To replay this game: ") else panic("no seed")
-    expect run_command(options) == first
+    first = play("watch --dives 1{option}")
+    expect first.contains(" wins")
+    (_, some(options)) = first.trim().cut_text("To replay this game: ") else panic("no seed")
+    expect play(options) == first
   })
 }
 
@@ -34,17 +57,9 @@ test "an unknown level starts no game" with scenarios {
   })
 }
 
-// Plays a game, and returns what was printed after the opening help.
-fn play(role: Str, lines: [Str], seed: Int = 1, dives: DiveCount = 1) -> Text {
-  result = run_command("{role} --dives {dives} --seed {seed}", input: lines.join("\n"))
-  expect result.exit_code == 0 and result.stderr == ""
-  (_, some(game)) = result.stdout.cut_text("leave the game\n") else panic("no help")
-  game
-}
-
 test "a seal that climbs without sleeping loses" with scenarios {
   with_tool(() => {
-    expect play("seal", ["down", "climb"])
+    expect play("seal --dives 1 --seed 1", ["down", "climb"])
       .contains("The seal is out of dives, with only 0 of the 4")
   })
 }
@@ -53,7 +68,7 @@ test "the seal gets every dive that was asked for, and no more" with scenarios {
   set_time_limit(120s)
   dives = each(2..=5)
   with_tool(() => {
-    game = play("seal", List.filled(6, "down\nclimb"[..]), dives: dives)
+    game = play("seal --dives {dives} --seed 1", List.filled(6, "down\nclimb"[..]))
     expect game.count("The seal takes a last breath") == dives
     expect game.contains("Dive {dives} of {dives} ") and game.count("Log of dive") == dives
     expect game.contains("The seal is out of dives, with only 0 of the {4 * dives} rest")
@@ -62,7 +77,8 @@ test "the seal gets every dive that was asked for, and no more" with scenarios {
 
 test "a reckless nap is sometimes caught, and sometimes wins" with scenarios {
   with_tool(() => {
-    games = List.filled_by(8, seed => play("seal", ["d", "d", "d", "nap 4", "climb"], seed))
+    lines = ["d", "d", "d", "nap 4", "climb"]
+    games = List.filled_by(8, seed => play("seal --dives 1 --seed {seed}", lines))
     expect games.any(game => game.contains("It caught the seal napping"))
     expect games.any(game => game.contains("The seal wins!"))
   })
@@ -70,10 +86,11 @@ test "a reckless nap is sometimes caught, and sometimes wins" with scenarios {
 
 test "a seal is warned before it drowns, and may insist" with scenarios {
   with_tool(() => {
+    options = "seal --dives 1 --seed 1"
     descent = List.filled(7, "d"[..])
-    warned = play("seal", descent + ["nap 3"])
+    warned = play(options, descent + ["nap 3"])
     expect warned.contains("too little air to surface") and not warned.contains("falls asleep")
-    expect play("seal", descent + ["w", "w", "w!"]).contains("The seal drowns, 7 deep with 6 air.")
+    expect play(options, descent + ["w", "w", "w!"]).contains("The seal drowns, 7 deep with 6 air.")
   })
 }
 
@@ -92,29 +109,31 @@ test "a refused line is explained, and costs no turn" with scenarios {
   )
 
   with_tool(() => {
-    var lines = play(role, [line, "d", "d"]).lines().map(it => copy it)
+    options = "{role} --dives 1 --seed 1"
+    var lines = play(options, [line, "d", "d"]).lines().map(it => copy it)
     at = lines.find(message) else panic("no message")
     lines.remove_range(at, at + 2)  // the message, and the prompt again
-    expect lines.join("\n") + "\n" == play(role, ["d", "d"])
+    expect lines.join("\n") + "\n" == play(options, ["d", "d"])
   })
 }
 
 test "a shark that only waits loses" with scenarios {
   with_tool(() => {
-    expect play("shark", List.filled(20, "wait"[..])).contains("The seal wins!")
+    expect play("shark --dives 1 --seed 1", List.filled(20, "wait"[..])).contains("The seal wins!")
   })
 }
 
 test "quitting and the end of input both leave the game" with scenarios {
   with_tool(() => {
-    expect play("seal", ["d"]).contains("You leave the game unfinished.")
-    expect play("seal", ["d", "quit", "d"]) == play("seal", ["d"])
+    options = "seal --dives 1 --seed 1"
+    expect play(options, ["d"]).contains("You leave the game unfinished.")
+    expect play(options, ["d", "quit", "d"]) == play(options, ["d"])
   })
 }
 
 test "the log is shown on request, and at the end" with scenarios {
   with_tool(() => {
-    game = play("seal", ["d", "log", "d"])
+    game = play("seal --dives 1 --seed 1", ["d", "log", "d"])
     expect game.contains("Log of dive 1: down to 1,") and game.contains("Log of dive 1: down to 2,")
   })
 }
@@ -122,8 +141,7 @@ test "the log is shown on request, and at the end" with scenarios {
 test "the seed is only told on the last line" with scenarios {
   role = each("seal", "shark", "watch")
   with_tool(() => {
-    shown =
-      run_command("{role} --dives 1 --seed 987654", input: "look\nlog\nhint\nhelp\nd\nd\n").stdout
+    shown = play("{role} --dives 1 --seed 987654", ["look", "log", "hint", "help", "d", "d"])
     expect shown.count("987654") == 1
     expect shown.ends_with("\nTo replay this game: {role} --dives 1 --seed 987654\n")
   })
@@ -131,8 +149,7 @@ test "the seed is only told on the last line" with scenarios {
 
 test "each game gets a fresh seed, unless one is given" with scenarios {
   with_tool(() => {
-    last_lines =
-      List.filled_by(3, _ => copy run_command("--dives 1").stdout.cut_text("To replay").1 else "")
+    last_lines = List.filled_by(3, _ => copy play("--dives 1").cut_text("To replay").1 else "")
     expect Set.of(last_lines).size > 1
   })
 }
@@ -142,7 +159,7 @@ test "each game gets a fresh seed, unless one is given" with scenarios {
 test "a fresh seed is one of too many to search" with scenarios {
   with_tool(() => {
     seeds = List.filled_by(3, _ => {
-      shown = run_command("--dives 1").stdout
+      shown = play("--dives 1")
       shown.trim().cut_last(' ').1?.to_int() else panic("no seed")
     })
 
@@ -150,35 +167,21 @@ test "a fresh seed is one of too many to search" with scenarios {
   })
 }
 
-test "perfect is the default level, and plays as the computer did before there were levels"
-    with scenarios {
+test "perfect is the default level, and prints the game that's on file" with scenarios {
   set_time_limit(120s)
   option = each("", " --level perfect")
   with_tool(() => {
-    expect run_command("watch --dives 5 --seed 1997{option}").stdout
-      == watched_before_levels.replace("both sides.\n", "both sides. Level: perfect.\n")
+    expect play("watch --dives 5 --seed 1997{option}") == watched_game
   })
-}
-
-// Plays one dive with the shark starting at E3, and returns all that was printed.
-fn play_at(level: Level, role: Str, lines: [Str]) -> Text {
-  result = run_command("{role} --level {level.name} --dives 1 --seed 7", input: lines.join("\n"))
-  expect result.exit_code == 0 and result.stderr == ""
-  result.stdout
-}
-
-// The lines that tell what happened.
-fn story_of(shown: Str) -> List<Str> {
-  (_, some(game)) = shown.cut_text("The shark is cruising at E3.\n") else panic("no dive")
-  game.lines().filter(line => line.starts_with("The "))
 }
 
 test "an easy shark trails a sleeper, and never gets in reach" with scenarios {
   with_tool(() => {
-    shown = play_at(:easy, "seal", ["down", "down", "down", "nap 4", "climb"])
+    shown = play("seal --level easy --dives 1 --seed 7", ["down", "down", "down", "nap 4", "climb"])
     expect shown.starts_with("A Nap on the Way Down. You are the seal. Level: easy.\n")
     expect shown.ends_with("\nTo replay this game: seal --dives 1 --seed 7 --level easy\n")
     expect story_of(shown) == [
+      "The seal takes a last breath at D0. The shark is cruising at E3.",
       "The seal swims to D1.",
       "The shark swims to D3.",
       "The seal swims to D2.",
@@ -198,12 +201,13 @@ test "an easy shark trails a sleeper, and never gets in reach" with scenarios {
 
 test "a normal shark keeps ahead of the seal, and doesn't lunge at a feint" with scenarios {
   with_tool(() => {
-    shown = play_at(:normal, "seal", ["down", "down", "nap 1", "climb"])
+    shown = play("seal --level normal --dives 1 --seed 7", ["down", "down", "nap 1", "climb"])
     expect shown.lines().last_items(2) == [
       "For an easier game, try --level easy.",
       "To replay this game: seal --dives 1 --seed 7 --level normal",
     ]
     expect story_of(shown) == [
+      "The seal takes a last breath at D0. The shark is cruising at E3.",
       "The seal swims to D1.",
       "The shark swims to E2.",
       "The seal swims to D2.",
@@ -218,9 +222,10 @@ test "a normal shark keeps ahead of the seal, and doesn't lunge at a feint" with
 
 test "a normal seal takes a long nap when the shark is far off" with scenarios {
   with_tool(() => {
-    shown = play_at(:normal, "shark", ["up", "up", "wait\n".repeat(6)])
+    shown = play("shark --level normal --dives 1 --seed 7", ["up", "up", "wait\n".repeat(6)])
     expect shown.starts_with("A Nap on the Way Down. You are the shark. Level: normal.\n")
     expect story_of(shown) == [
+      "The seal takes a last breath at D0. The shark is cruising at E3.",
       "The seal swims to D1.",
       "The shark swims to E2.",
       "The seal swims to D2.",
@@ -241,7 +246,9 @@ test "a normal seal takes a long nap when the shark is far off" with scenarios {
 
 test "an easy seal naps beside the shark, and is caught" with scenarios {
   with_tool(() => {
-    expect story_of(play_at(:easy, "shark", ["wait", "wait", "lunge"])) == [
+    shown = play("shark --level easy --dives 1 --seed 7", ["wait", "wait", "lunge"])
+    expect story_of(shown) == [
+      "The seal takes a last breath at D0. The shark is cruising at E3.",
       "The seal swims to D1.",
       "The shark waits at E3.",
       "The seal swims to D2.",
@@ -256,28 +263,38 @@ test "an easy seal naps beside the shark, and is caught" with scenarios {
 test "a hint gives perfect advice at every level" with scenarios {
   level = each(Level.all)
   with_tool(() => {
-    expect play_at(level, "shark", ["hint"])
+    expect play("shark --level {level.name} --dives 1 --seed 7", ["hint"])
       .contains("\nThe shark's chance is 40%. A perfect player would swim to D3.\n")
+  })
+}
+
+test "a person's game opens with the help" with scenarios {
+  role = each("seal", "shark")
+  with_tool(() => {
+    expect play("{role} --dives 1 --seed 1").contains("leave the game\n\nThe seal takes a last")
   })
 }
 
 test "--help and help both name the levels" with scenarios {
   with_tool(() => {
-    expect run_command("--help").stdout.contains("easy, normal, perfect")
-    expect play("seal", ["help"]).contains("easy, normal or perfect")
+    expect play("--help").contains("easy, normal, perfect")
+
+    // The game opens with the help, too.
+    expect play("seal --dives 1 --seed 1", ["help"]).count("easy, normal or perfect") == 2
   })
 }
 
 test "a nap is listed under its chart, both on request and at the end" with scenarios {
   with_tool(() => {
-    shown = play_at(:easy, "seal", ["down", "down", "down", "nap 4", "log", "climb"])
+    lines = ["down", "down", "down", "nap 4", "log", "climb"]
+    shown = play("seal --level easy --dives 1 --seed 7", lines)
     expect shown.count("\nclose calls |\nNap 1 from D3: 4 turns, +4 rest.\n\no swimming ") == 2
   })
 }
 
 test "a shark that catches the seal is told how long the nap was to be" with scenarios {
   with_tool(() => {
-    shown = play_at(:easy, "shark", ["wait", "wait", "lunge"])
+    shown = play("shark --level easy --dives 1 --seed 7", ["wait", "wait", "lunge"])
     expect shown.contains("The shark lunges at F3, and the seal drifts into its jaws.")
     expect listed_naps(shown) == [["Nap 1 from D2: 4 turns, caught on turn 2."]]
   })
@@ -285,7 +302,7 @@ test "a shark that catches the seal is told how long the nap was to be" with sce
 
 test "a person's seal that's caught is listed with the length that they typed" with scenarios {
   with_tool(() => {
-    shown = run_command("seal --level normal --dives 1 --seed 2", input: "down\ndown\nnap 5").stdout
+    shown = play("seal --level normal --dives 1 --seed 2", ["down", "down", "nap 5"])
     expect shown.contains("The shark lunges at A4, and the seal drifts into its jaws.")
     expect listed_naps(shown) == [["Nap 1 from D2: 5 turns, caught on turn 4."]]
   })
@@ -293,7 +310,8 @@ test "a person's seal that's caught is listed with the length that they typed" w
 
 test "the list says which nap dodged a lunge" with scenarios {
   with_tool(() => {
-    shown = play_at(:easy, "shark", ["wait", "wait", "right", "right", "right", "lunge"])
+    lines = ["wait", "wait", "right", "right", "right", "lunge"]
+    shown = play("shark --level easy --dives 1 --seed 7", lines)
     expect shown.contains("The shark lunges at B4, and bites on water!")
     expect listed_naps(shown) == [["Nap 1 from D2: 4 turns, +4 rest, dodged a lunge."]]
   })
@@ -301,15 +319,16 @@ test "the list says which nap dodged a lunge" with scenarios {
 
 test "a dive without naps has no list, and each nap is listed with its own rest" with scenarios {
   with_tool(() => {
-    typed = "down\nclimb\ndown\ndown\ndown\nnap 4\nnap 3\nclimb"
-    expect listed_naps(run_command("seal --level easy --dives 2 --seed 7", input: typed).stdout)
+    lines = ["down", "climb", "down", "down", "down", "nap 4", "nap 3", "climb"]
+    expect listed_naps(play("seal --level easy --dives 2 --seed 7", lines))
       == [[], ["Nap 1 from D3: 4 turns, +4 rest.", "Nap 2 from A5: 3 turns, +2 rest."]]
   })
 }
 
 test "a nap that drowns the seal is listed like any other" with scenarios {
   with_tool(() => {
-    shown = play_at(:easy, "seal", ["down", "down", "down", "nap 4", "nap 4!"])
+    lines = ["down", "down", "down", "nap 4", "nap 4!"]
+    shown = play("seal --level easy --dives 1 --seed 7", lines)
     expect shown.contains("The seal drowns")
     expect listed_naps(shown)
       == [["Nap 1 from D3: 4 turns, +4 rest.", "Nap 2 from A5: 4 turns, +4 rest."]]
@@ -318,7 +337,7 @@ test "a nap that drowns the seal is listed like any other" with scenarios {
 
 test "naps are numbered from 1 in each dive" with scenarios {
   with_tool(() => {
-    shown = run_command("watch --level normal --dives 2 --seed 1").stdout
+    shown = play("watch --level normal --dives 2 --seed 1")
     expect listed_naps(shown) == [
       ["Nap 1 from D3: 1 turn, +0 rest.", "Nap 2 from E3: 5 turns, +6 rest."],
       ["Nap 1 from C3: 1 turn, +0 rest.", "Nap 2 from D3: 5 turns, +6 rest."],
@@ -329,32 +348,23 @@ test "naps are numbered from 1 in each dive" with scenarios {
 
 test "a nap isn't listed while it's going on, even if the shark leaves" with scenarios {
   with_tool(() => {
-    shown = play_at(:easy, "shark", ["wait", "wait", "log", "wait", "log", "quit"])
+    lines = ["wait", "wait", "log", "wait", "log", "quit"]
+    shown = play("shark --level easy --dives 1 --seed 7", lines)
     expect shown.contains("The seal sleeps on") and listed_naps(shown) == [[], [], []]
   })
-}
-
-// Types the text, and presses Ctrl-C once the game has answered it. Returns all that was printed.
-fn interrupt(options: Str, typed: Str) -> Text {
-  process = start_command(options)
-  process.type_text(typed)
-  _ = tasks.sleep(1s)
-  process.signal(:int)
-  expect process.wait_for_exit(1s) == 130 and process.stderr() == ""
-  process.stdout()
 }
 
 test "Ctrl-C prints what quit would, and a line that wasn't finished isn't played" with scenarios {
   unfinished = each("", "climb")
   with_tool(() => {
-    shown =
-      interrupt("seal --level easy --dives 1 --seed 7", "down\ndown\ndown\nnap 4\n{unfinished}")
+    options = "seal --level easy --dives 1 --seed 7"
+    shown = interrupt(options, "down\ndown\ndown\nnap 4\n{unfinished}")
     expect listed_naps(shown) == [["Nap 1 from D3: 4 turns, +4 rest."]]
     expect shown.lines().last_items(2) == [
       "You leave the game unfinished.",
       "To replay this game: seal --dives 1 --seed 7 --level easy",
     ]
-    expect shown == play_at(:easy, "seal", ["down", "down", "down", "nap 4", "quit"])
+    expect shown == play(options, ["down", "down", "down", "nap 4", "quit"])
   })
 }
 
@@ -416,7 +426,7 @@ test "other signals end the game with no log or replay line" with scenarios {
 test "--help and help fit in 80 columns" with scenarios {
   options = each("--help", "seal --dives 1 --seed 7")
   with_tool(() => {
-    shown = run_command(options, input: "help\nquit\n").stdout
+    shown = play(options, ["help", "quit"])
     expect wide_lines(shown) == []
   })
 }
@@ -424,11 +434,11 @@ test "--help and help fit in 80 columns" with scenarios {
 test "a hint that offers three or more naps breaks after the second" with scenarios {
   set_time_limit(120s)
   with_tool(() => {
-    expect play("seal", ["down", "down", "hint"], seed: 2, dives: 2).contains(
+    expect play("seal --dives 2 --seed 2", ["down", "down", "hint"]).contains(
       "\nThe seal's chance is 48%. A perfect player would nap 1 (48%) or nap 2 (27%)\n"
         + "or nap 3 (15%) or nap 4 (8%) or nap 5 (2%).\n"
     )
-    expect play("seal", ["down", "down", "down", "hint"], seed: 1, dives: 2).contains(
+    expect play("seal --dives 2 --seed 1", ["down", "down", "down", "hint"]).contains(
       "\nThe seal's chance is 54%. A perfect player would nap 3 (54%) or nap 4 (34%)\n"
         + "or nap 5 (13%).\n"
     )
@@ -438,7 +448,7 @@ test "a hint that offers three or more naps breaks after the second" with scenar
 test "a seal that's out of dives is told the rest it needed" with scenarios {
   set_time_limit(120s)
   with_tool(() => {
-    expect run_command("seal --seed 1", input: "down\nclimb\n".repeat(3)).stdout.contains(
+    expect play("seal --seed 1", List.filled(3, "down\nclimb"[..])).contains(
       "\nThe shark wins. The seal is out of dives, with only 0 of the 12 rest it needed.\n"
     )
   })
@@ -447,8 +457,5 @@ test "a seal that's out of dives is told the rest it needed" with scenarios {
 test "a game with the longest seed fits in 80 columns, down to its replay line" with scenarios {
   options =
     "{each(Role.all).name} --dives 1 --seed {Int.min_value()} --level {each(Level.all).name}"
-  with_tool(() => {
-    result = run_command(options)
-    expect result.exit_code == 0 and wide_lines(result.stdout) == []
-  })
+  with_tool(() => { expect wide_lines(play(options)) == [] })
 }

@@ -1,4 +1,4 @@
-A Nap on the Way Down. The computer plays both sides.
+A Nap on the Way Down. The computer plays both sides. Level: perfect.
 
 The seal takes a last breath at D0. The shark is cruising at C3.
 The seal swims to D1.
