@@ -1,4 +1,5 @@
-// These tests run the real main on a simulated machine.
+// These tests run the real main on a simulated machine. They're grouped by subject, so add a new
+// one under its heading.
 import random
 import tasks
 import unix
@@ -33,15 +34,7 @@ fn story_of(shown: Str) -> List<Str> {
   shown[start..].lines().filter(line => line.starts_with("The "))
 }
 
-test "the computer plays itself to the end, and the seed replays the game" with scenarios {
-  option = each("", " --level easy", " --level normal")
-  with_tool(() => {
-    first = play("watch --dives 1{option}")
-    expect first.contains(" wins")
-    (_, some(options)) = first.trim().cut_text("To replay this game: ") else panic("no seed")
-    expect play(options) == first
-  })
-}
+// ---- Options and help ----
 
 test "a bad option is refused" with scenarios {
   with_tool(() => {
@@ -57,84 +50,39 @@ test "an unknown level starts no game" with scenarios {
   })
 }
 
-test "a seal that climbs without sleeping loses" with scenarios {
+test "a person's game opens with the help" with scenarios {
+  role = each("seal", "shark")
   with_tool(() => {
-    expect play("seal --dives 1 --seed 1", ["down", "climb"])
-      .contains("The seal is out of dives, with only 0 of the 4")
+    expect play("{role} --dives 1 --seed 1").contains("leave the game\n\nThe seal takes a last")
   })
 }
 
-test "the seal gets every dive that was asked for, and no more" with scenarios {
-  set_time_limit(120s)
-  dives = each(2..=5)
+test "--help and help both name the levels" with scenarios {
   with_tool(() => {
-    game = play("seal --dives {dives} --seed 1", List.filled(6, "down\nclimb"[..]))
-    expect game.count("The seal takes a last breath") == dives
-    expect game.contains("Dive {dives} of {dives} ") and game.count("Log of dive") == dives
-    expect game.contains("The seal is out of dives, with only 0 of the {4 * dives} rest")
+    expect play("--help").contains("easy, normal, perfect")
+
+    // The game opens with the help, too.
+    expect play("seal --dives 1 --seed 1", ["help"]).count("easy, normal or perfect") == 2
   })
 }
 
-test "a reckless nap is sometimes caught, and sometimes wins" with scenarios {
+test "--help and help fit in 80 columns" with scenarios {
+  options = each("--help", "seal --dives 1 --seed 7")
   with_tool(() => {
-    lines = ["d", "d", "d", "nap 4", "climb"]
-    games = List.filled_by(8, seed => play("seal --dives 1 --seed {seed}", lines))
-    expect games.any(game => game.contains("It caught the seal napping"))
-    expect games.any(game => game.contains("The seal wins!"))
+    shown = play(options, ["help", "quit"])
+    expect wide_lines(shown) == []
   })
 }
 
-test "a seal is warned before it drowns, and may insist" with scenarios {
-  with_tool(() => {
-    options = "seal --dives 1 --seed 1"
-    descent = List.filled(7, "d"[..])
-    warned = play(options, descent + ["nap 3"])
-    expect warned.contains("too little air to surface") and not warned.contains("falls asleep")
-    expect play(options, descent + ["w", "w", "w!"]).contains("The seal drowns, 7 deep with 6 air.")
-  })
-}
+// ---- Seeds and replays ----
 
-test "a refused line is explained, and costs no turn" with scenarios {
-  long_line = "x".repeat(5000)
-  (role, line, message) = each(
-    ("seal", "climb", "The seal is at the surface, and has to swim down."),
-    ("seal", "nap 2", "It's too rough to sleep here. Swim down to depth 2 or deeper."),
-    ("seal", "left", "Swim between depths 1 and 7. The seal surfaces by typing climb."),
-    ("seal", "a1", "The seal swims one cell at a time."),
-    ("seal", "lunge", "Only the shark can do that."),
-    ("seal", long_line[..], "That isn't a command. Type help to see them."),
-    ("shark", "dl", "The shark swims one cell at a time, and not diagonally."),
-    ("shark", "lunge", "There's no spiral to lunge at. The seal is awake, or is about to wake."),
-    ("shark", "nap 2", "Only the seal can do that."),
-  )
-
+test "the computer plays itself to the end, and the seed replays the game" with scenarios {
+  option = each("", " --level easy", " --level normal")
   with_tool(() => {
-    options = "{role} --dives 1 --seed 1"
-    var lines = play(options, [line, "d", "d"]).lines().map(it => copy it)
-    at = lines.find(message) else panic("no message")
-    lines.remove_range(at, at + 2)  // the message, and the prompt again
-    expect lines.join("\n") + "\n" == play(options, ["d", "d"])
-  })
-}
-
-test "a shark that only waits loses" with scenarios {
-  with_tool(() => {
-    expect play("shark --dives 1 --seed 1", List.filled(20, "wait"[..])).contains("The seal wins!")
-  })
-}
-
-test "quitting and the end of input both leave the game" with scenarios {
-  with_tool(() => {
-    options = "seal --dives 1 --seed 1"
-    expect play(options, ["d"]).contains("You leave the game unfinished.")
-    expect play(options, ["d", "quit", "d"]) == play(options, ["d"])
-  })
-}
-
-test "the log is shown on request, and at the end" with scenarios {
-  with_tool(() => {
-    game = play("seal --dives 1 --seed 1", ["d", "log", "d"])
-    expect game.contains("Log of dive 1: down to 1,") and game.contains("Log of dive 1: down to 2,")
+    first = play("watch --dives 1{option}")
+    expect first.contains(" wins")
+    (_, some(options)) = first.trim().cut_text("To replay this game: ") else panic("no seed")
+    expect play(options) == first
   })
 }
 
@@ -166,6 +114,93 @@ test "a fresh seed is one of too many to search" with scenarios {
     expect seeds.any(seed => seed > 1 << 56)
   })
 }
+
+test "a game with the longest seed fits in 80 columns, down to its replay line" with scenarios {
+  options =
+    "{each(Role.all).name} --dives 1 --seed {Int.min_value()} --level {each(Level.all).name}"
+  with_tool(() => { expect wide_lines(play(options)) == [] })
+}
+
+// ---- Prompts and refusals ----
+
+test "a refused line is explained, and costs no turn" with scenarios {
+  long_line = "x".repeat(5000)
+  (role, line, message) = each(
+    ("seal", "climb", "The seal is at the surface, and has to swim down."),
+    ("seal", "nap 2", "It's too rough to sleep here. Swim down to depth 2 or deeper."),
+    ("seal", "left", "Swim between depths 1 and 7. The seal surfaces by typing climb."),
+    ("seal", "a1", "The seal swims one cell at a time."),
+    ("seal", "lunge", "Only the shark can do that."),
+    ("seal", long_line[..], "That isn't a command. Type help to see them."),
+    ("shark", "dl", "The shark swims one cell at a time, and not diagonally."),
+    ("shark", "lunge", "There's no spiral to lunge at. The seal is awake, or is about to wake."),
+    ("shark", "nap 2", "Only the seal can do that."),
+  )
+
+  with_tool(() => {
+    options = "{role} --dives 1 --seed 1"
+    var lines = play(options, [line, "d", "d"]).lines().map(it => copy it)
+    at = lines.find(message) else panic("no message")
+    lines.remove_range(at, at + 2)  // the message, and the prompt again
+    expect lines.join("\n") + "\n" == play(options, ["d", "d"])
+  })
+}
+
+test "a seal is warned before it drowns, and may insist" with scenarios {
+  with_tool(() => {
+    options = "seal --dives 1 --seed 1"
+    descent = List.filled(7, "d"[..])
+    warned = play(options, descent + ["nap 3"])
+    expect warned.contains("too little air to surface") and not warned.contains("falls asleep")
+    expect play(options, descent + ["w", "w", "w!"]).contains("The seal drowns, 7 deep with 6 air.")
+  })
+}
+
+// ---- Winning and losing ----
+
+test "a seal that climbs without sleeping loses" with scenarios {
+  with_tool(() => {
+    expect play("seal --dives 1 --seed 1", ["down", "climb"])
+      .contains("The seal is out of dives, with only 0 of the 4")
+  })
+}
+
+test "a seal that's out of dives is told the rest it needed" with scenarios {
+  set_time_limit(120s)
+  with_tool(() => {
+    expect play("seal --seed 1", List.filled(3, "down\nclimb"[..])).contains(
+      "\nThe shark wins. The seal is out of dives, with only 0 of the 12 rest it needed.\n"
+    )
+  })
+}
+
+test "the seal gets every dive that was asked for, and no more" with scenarios {
+  set_time_limit(120s)
+  dives = each(2..=5)
+  with_tool(() => {
+    game = play("seal --dives {dives} --seed 1", List.filled(6, "down\nclimb"[..]))
+    expect game.count("The seal takes a last breath") == dives
+    expect game.contains("Dive {dives} of {dives} ") and game.count("Log of dive") == dives
+    expect game.contains("The seal is out of dives, with only 0 of the {4 * dives} rest")
+  })
+}
+
+test "a reckless nap is sometimes caught, and sometimes wins" with scenarios {
+  with_tool(() => {
+    lines = ["d", "d", "d", "nap 4", "climb"]
+    games = List.filled_by(8, seed => play("seal --dives 1 --seed {seed}", lines))
+    expect games.any(game => game.contains("It caught the seal napping"))
+    expect games.any(game => game.contains("The seal wins!"))
+  })
+}
+
+test "a shark that only waits loses" with scenarios {
+  with_tool(() => {
+    expect play("shark --dives 1 --seed 1", List.filled(20, "wait"[..])).contains("The seal wins!")
+  })
+}
+
+// ---- Levels ----
 
 test "perfect is the default level, and prints the game that's on file" with scenarios {
   set_time_limit(120s)
@@ -220,6 +255,22 @@ test "a normal shark keeps ahead of the seal, and doesn't lunge at a feint" with
   })
 }
 
+test "an easy seal naps beside the shark, and is caught" with scenarios {
+  with_tool(() => {
+    shown = play("shark --level easy --dives 1 --seed 7", ["wait", "wait", "lunge"])
+    expect story_of(shown) == [
+      "The seal takes a last breath at D0. The shark is cruising at E3.",
+      "The seal swims to D1.",
+      "The shark waits at E3.",
+      "The seal swims to D2.",
+      "The shark waits at E3.",
+      "The seal falls asleep, and drifts to E2.",
+      "The shark lunges at F3, and the seal drifts into its jaws.",
+      "The shark wins. It caught the seal napping, with 0 of the 4 rest it needed.",
+    ]
+  })
+}
+
 test "a normal seal takes a long nap when the shark is far off" with scenarios {
   with_tool(() => {
     shown = play("shark --level normal --dives 1 --seed 7", ["up", "up", "wait\n".repeat(6)])
@@ -244,21 +295,7 @@ test "a normal seal takes a long nap when the shark is far off" with scenarios {
   })
 }
 
-test "an easy seal naps beside the shark, and is caught" with scenarios {
-  with_tool(() => {
-    shown = play("shark --level easy --dives 1 --seed 7", ["wait", "wait", "lunge"])
-    expect story_of(shown) == [
-      "The seal takes a last breath at D0. The shark is cruising at E3.",
-      "The seal swims to D1.",
-      "The shark waits at E3.",
-      "The seal swims to D2.",
-      "The shark waits at E3.",
-      "The seal falls asleep, and drifts to E2.",
-      "The shark lunges at F3, and the seal drifts into its jaws.",
-      "The shark wins. It caught the seal napping, with 0 of the 4 rest it needed.",
-    ]
-  })
-}
+// ---- Hints ----
 
 test "a hint gives perfect advice at every level" with scenarios {
   level = each(Level.all)
@@ -268,19 +305,26 @@ test "a hint gives perfect advice at every level" with scenarios {
   })
 }
 
-test "a person's game opens with the help" with scenarios {
-  role = each("seal", "shark")
+test "a hint that offers three or more naps breaks after the second" with scenarios {
+  set_time_limit(120s)
   with_tool(() => {
-    expect play("{role} --dives 1 --seed 1").contains("leave the game\n\nThe seal takes a last")
+    expect play("seal --dives 2 --seed 2", ["down", "down", "hint"]).contains(
+      "\nThe seal's chance is 48%. A perfect player would nap 1 (48%) or nap 2 (27%)\n"
+        + "or nap 3 (15%) or nap 4 (8%) or nap 5 (2%).\n"
+    )
+    expect play("seal --dives 2 --seed 1", ["down", "down", "down", "hint"]).contains(
+      "\nThe seal's chance is 54%. A perfect player would nap 3 (54%) or nap 4 (34%)\n"
+        + "or nap 5 (13%).\n"
+    )
   })
 }
 
-test "--help and help both name the levels" with scenarios {
-  with_tool(() => {
-    expect play("--help").contains("easy, normal, perfect")
+// ---- The log and its lists of naps ----
 
-    // The game opens with the help, too.
-    expect play("seal --dives 1 --seed 1", ["help"]).count("easy, normal or perfect") == 2
+test "the log is shown on request, and at the end" with scenarios {
+  with_tool(() => {
+    game = play("seal --dives 1 --seed 1", ["d", "log", "d"])
+    expect game.contains("Log of dive 1: down to 1,") and game.contains("Log of dive 1: down to 2,")
   })
 }
 
@@ -289,6 +333,34 @@ test "a nap is listed under its chart, both on request and at the end" with scen
     lines = ["down", "down", "down", "nap 4", "log", "climb"]
     shown = play("seal --level easy --dives 1 --seed 7", lines)
     expect shown.count("\nclose calls |\nNap 1 from D3: 4 turns, +4 rest.\n\no swimming ") == 2
+  })
+}
+
+test "a dive without naps has no list, and each nap is listed with its own rest" with scenarios {
+  with_tool(() => {
+    lines = ["down", "climb", "down", "down", "down", "nap 4", "nap 3", "climb"]
+    expect listed_naps(play("seal --level easy --dives 2 --seed 7", lines))
+      == [[], ["Nap 1 from D3: 4 turns, +4 rest.", "Nap 2 from A5: 3 turns, +2 rest."]]
+  })
+}
+
+test "naps are numbered from 1 in each dive" with scenarios {
+  with_tool(() => {
+    shown = play("watch --level normal --dives 2 --seed 1")
+    expect listed_naps(shown) == [
+      ["Nap 1 from D3: 1 turn, +0 rest.", "Nap 2 from E3: 5 turns, +6 rest."],
+      ["Nap 1 from C3: 1 turn, +0 rest.", "Nap 2 from D3: 5 turns, +6 rest."],
+    ]
+    expect shown.contains("+6 rest.\n\nLog of dive 2:")
+  })
+}
+
+test "the list says which nap dodged a lunge" with scenarios {
+  with_tool(() => {
+    lines = ["wait", "wait", "right", "right", "right", "lunge"]
+    shown = play("shark --level easy --dives 1 --seed 7", lines)
+    expect shown.contains("The shark lunges at B4, and bites on water!")
+    expect listed_naps(shown) == [["Nap 1 from D2: 4 turns, +4 rest, dodged a lunge."]]
   })
 }
 
@@ -308,23 +380,6 @@ test "a person's seal that's caught is listed with the length that they typed" w
   })
 }
 
-test "the list says which nap dodged a lunge" with scenarios {
-  with_tool(() => {
-    lines = ["wait", "wait", "right", "right", "right", "lunge"]
-    shown = play("shark --level easy --dives 1 --seed 7", lines)
-    expect shown.contains("The shark lunges at B4, and bites on water!")
-    expect listed_naps(shown) == [["Nap 1 from D2: 4 turns, +4 rest, dodged a lunge."]]
-  })
-}
-
-test "a dive without naps has no list, and each nap is listed with its own rest" with scenarios {
-  with_tool(() => {
-    lines = ["down", "climb", "down", "down", "down", "nap 4", "nap 3", "climb"]
-    expect listed_naps(play("seal --level easy --dives 2 --seed 7", lines))
-      == [[], ["Nap 1 from D3: 4 turns, +4 rest.", "Nap 2 from A5: 3 turns, +2 rest."]]
-  })
-}
-
 test "a nap that drowns the seal is listed like any other" with scenarios {
   with_tool(() => {
     lines = ["down", "down", "down", "nap 4", "nap 4!"]
@@ -335,22 +390,21 @@ test "a nap that drowns the seal is listed like any other" with scenarios {
   })
 }
 
-test "naps are numbered from 1 in each dive" with scenarios {
-  with_tool(() => {
-    shown = play("watch --level normal --dives 2 --seed 1")
-    expect listed_naps(shown) == [
-      ["Nap 1 from D3: 1 turn, +0 rest.", "Nap 2 from E3: 5 turns, +6 rest."],
-      ["Nap 1 from C3: 1 turn, +0 rest.", "Nap 2 from D3: 5 turns, +6 rest."],
-    ]
-    expect shown.contains("+6 rest.\n\nLog of dive 2:")
-  })
-}
-
 test "a nap isn't listed while it's going on, even if the shark leaves" with scenarios {
   with_tool(() => {
     lines = ["wait", "wait", "log", "wait", "log", "quit"]
     shown = play("shark --level easy --dives 1 --seed 7", lines)
     expect shown.contains("The seal sleeps on") and listed_naps(shown) == [[], [], []]
+  })
+}
+
+// ---- Leaving a game ----
+
+test "quitting and the end of input both leave the game" with scenarios {
+  with_tool(() => {
+    options = "seal --dives 1 --seed 1"
+    expect play(options, ["d"]).contains("You leave the game unfinished.")
+    expect play(options, ["d", "quit", "d"]) == play(options, ["d"])
   })
 }
 
@@ -421,41 +475,4 @@ test "other signals end the game with no log or replay line" with scenarios {
     expect process.wait_for_exit(1s) == exit_code
     expect process.stdout().ends_with("Seal, your move: down, down left or down right?\n")
   })
-}
-
-test "--help and help fit in 80 columns" with scenarios {
-  options = each("--help", "seal --dives 1 --seed 7")
-  with_tool(() => {
-    shown = play(options, ["help", "quit"])
-    expect wide_lines(shown) == []
-  })
-}
-
-test "a hint that offers three or more naps breaks after the second" with scenarios {
-  set_time_limit(120s)
-  with_tool(() => {
-    expect play("seal --dives 2 --seed 2", ["down", "down", "hint"]).contains(
-      "\nThe seal's chance is 48%. A perfect player would nap 1 (48%) or nap 2 (27%)\n"
-        + "or nap 3 (15%) or nap 4 (8%) or nap 5 (2%).\n"
-    )
-    expect play("seal --dives 2 --seed 1", ["down", "down", "down", "hint"]).contains(
-      "\nThe seal's chance is 54%. A perfect player would nap 3 (54%) or nap 4 (34%)\n"
-        + "or nap 5 (13%).\n"
-    )
-  })
-}
-
-test "a seal that's out of dives is told the rest it needed" with scenarios {
-  set_time_limit(120s)
-  with_tool(() => {
-    expect play("seal --seed 1", List.filled(3, "down\nclimb"[..])).contains(
-      "\nThe shark wins. The seal is out of dives, with only 0 of the 12 rest it needed.\n"
-    )
-  })
-}
-
-test "a game with the longest seed fits in 80 columns, down to its replay line" with scenarios {
-  options =
-    "{each(Role.all).name} --dives 1 --seed {Int.min_value()} --level {each(Level.all).name}"
-  with_tool(() => { expect wide_lines(play(options)) == [] })
 }
