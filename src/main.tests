@@ -57,6 +57,14 @@ test "a person's game opens with the help" with scenarios {
   })
 }
 
+test "? prints what help does" with scenarios {
+  with_tool(() => {
+    options = "seal --level easy --dives 1 --seed 7"
+    expect play(options, ["down", "down", "down", "nap 5", "?"])
+      == play(options, ["down", "down", "down", "nap 5", "help"])
+  })
+}
+
 test "--help and help both name the levels" with scenarios {
   with_tool(() => {
     expect play("--help").contains("easy, normal, perfect")
@@ -83,6 +91,14 @@ test "the computer plays itself to the end, and the seed replays the game" with 
     expect first.contains(" wins")
     (_, some(options)) = first.trim().cut_text("To replay this game: ") else panic("no seed")
     expect play(options) == first
+  })
+}
+
+test "a negative seed replays its game too" with scenarios {
+  with_tool(() => {
+    shown = play("seal --level easy --dives 1 --seed -7", ["quit"])
+    expect shown.ends_with("\nTo replay this game: seal --dives 1 --seed -7 --level easy\n")
+    expect play("seal --dives 1 --seed -7 --level easy", ["quit"]) == shown
   })
 }
 
@@ -121,7 +137,7 @@ test "a game with the longest seed fits in 80 columns, down to its replay line" 
   with_tool(() => { expect wide_lines(play(options)) == [] })
 }
 
-// ---- Prompts and refusals ----
+// ---- Prompts, moves and refusals ----
 
 test "a refused line is explained, and costs no turn" with scenarios {
   long_line = "x".repeat(5000)
@@ -153,6 +169,58 @@ test "a seal is warned before it drowns, and may insist" with scenarios {
     warned = play(options, descent + ["nap 3"])
     expect warned.contains("too little air to surface") and not warned.contains("falls asleep")
     expect play(options, descent + ["w", "w", "w!"]).contains("The seal drowns, 7 deep with 6 air.")
+  })
+}
+
+test "a seal with just enough air is told so, is offered no nap, and can still climb"
+    with scenarios {
+  with_tool(() => {
+    lines = List.filled(7, "down"[..]) + ["wait", "wait", "wait", "climb"]
+    shown = play("seal --level easy --dives 1 --seed 7", lines)
+    (_, some(last_board)) = shown.cut_text("Air [#######---------] 7 ") else panic("no board")
+    expect last_board.lines()[9..14] == [
+      "  7   .   .   .   SX  .   .   .   |",
+      "Seal, you have just enough air to climb.",
+      "That would leave too little air to surface. To drown anyway, end the line with !",
+      "Seal, you have just enough air to climb.",
+      "The seal climbs from D7, and surfaces with 0 air to spare.",
+    ]
+  })
+}
+
+test "a seal with more rest than it needs is told to climb, by the prompt and by a hint"
+    with scenarios {
+  with_tool(() => {
+    shown = play("seal --level easy --dives 1 --seed 7", ["down", "down", "down", "nap 5", "hint"])
+    gauges = "\nDive 1 of 1   Air [########--------] 8   Rest [####] 6 of 4\n"
+    (_, some(rested)) = shown.cut_text(gauges) else panic("no board")
+    expect rested.contains(
+      "\nSeal, you have all the rest you need. Climb to win!\n"
+        + "The seal's chance is 100%. A perfect player would climb.\n"
+    )
+  })
+}
+
+test "the shark is offered a lunge at the very end of its reach, and round the ring"
+    with scenarios {
+  with_tool(() => {
+    shown = play("shark --level easy --dives 1 --seed 7", ["left", "left", "left"])
+    expect shown.lines().filter(line => line.starts_with("Shark, ")) == [
+      "Shark, your move: swim or wait?",
+      "Shark, your move: swim or wait?",
+      "Shark, your move: swim, wait, or lunge at F3 if you think it will sleep on?",
+      "Shark, your move: swim, wait, or lunge at G3 if you think it will sleep on?",
+    ]
+    expect shown.contains("The shark swims to C3.") and shown.contains("The shark swims to B3.")
+  })
+}
+
+test "capitals, spaces, short forms and CR LF play the same game as plain lines" with scenarios {
+  with_tool(() => {
+    options = "seal --level easy --dives 1 --seed 7"
+    shown = play(options, ["DOWN\r\n  D2  \r\nn 2 !\r\nq\r\n"])
+    expect shown == play(options, ["down", "down", "nap 2", "quit"])
+    expect shown.contains("\nLog of dive 1: down to 3, +1 rest, 1 close call\n")
   })
 }
 
@@ -325,6 +393,19 @@ test "the log is shown on request, and at the end" with scenarios {
   with_tool(() => {
     game = play("seal --dives 1 --seed 1", ["d", "log", "d"])
     expect game.contains("Log of dive 1: down to 1,") and game.contains("Log of dive 1: down to 2,")
+  })
+}
+
+test "a dive that's left before its first move is charted at the surface" with scenarios {
+  with_tool(() => {
+    shown = play("seal --level easy --dives 2 --seed 7", ["down", "climb", "quit"])
+    charts = shown.split_text("\n\n").filter(paragraph => paragraph.starts_with("Log of dive"))
+    expect charts[1] == """
+      Log of dive 2: down to 0, +0 rest, 0 close calls
+          depth 0 | o
+             rest |
+      close calls |
+      """
   })
 }
 
