@@ -1,11 +1,15 @@
 import cli
 import io
-import sockets
+import sockets  // This is where std catches signals, such as Ctrl-C. The game has no network.
 import ./game
 import ./level { Level }
 import ./play { Role }
 import ./position { DiveCount }
 import ./session { Session }
+
+// The comments on Options are the text of --help, which keeps their line breaks. It also puts each
+// option's name before its comment, and its range and default after. So they break early, to fit in
+// 80 columns there. Don't rewrap them.
 
 // A Nap on the Way Down: a seal must sleep to win, and a shark must guess
 // when it will wake.
@@ -71,12 +75,13 @@ claim never uses Session.play_order except [play.run]
 fn main() -> u8 {
   // Ctrl-C cancels the wait for a line, and the game then closes as it does after `quit`, however
   // slowly its output is read.
-  (exit_code, received) = sockets.until_signal([:int], forever, run)
+  (exit_code, received) = sockets.until_signal([:int], forever, play_from_command_line)
   if received is some(signal) { Signals.exit_with_signal(signal) }
   exit_code
 }
 
-fn run() -> u8 {
+// Plays the game that the options ask for, and returns the exit code.
+fn play_from_command_line() -> u8 {
   options = cli.read<Options>("nap") catch e { return cli.report(e) }
   seed = options.seed else Random.below(Int.max_value())
   var session = Session.new(options.dives, seed, options.level)

@@ -95,11 +95,11 @@ fn play_to_end(edit session: Session, role: Role) -> Text {
   claim session.history.size == turns_before + Session.record.calls.size
   claim announce.calls.size == Session.record.calls.size
 
-  // Play only stops when the referee ends the game or the player leaves.
+  // Play only stops when the referee ends the game or the player is gone.
   claim if succeeds {
     match session.scene().phase {
       :over(ending) => result == story.conclude(ending, session.scene().position)
-      else => read_command returned :quit
+      else => is_player_gone()
     }
   }
 
@@ -126,7 +126,7 @@ fn announce(turn: Turn, role: Role) {
   if role is :watch and turn.event is :fell_asleep { Console.print("\n{board.draw(turn.after)}\n") }
 }
 
-// Answers lines until one is a move that's allowed. Returns none if the player leaves.
+// Answers lines until one is a move that's allowed. Returns none if the player is gone.
 fn ask_for_move(edit session: Session) -> Turn? {
   // All that the player is told is made from what both sides can see.
   claim before Console.print(text) { is_public_answer(text, old session) }
@@ -135,8 +135,8 @@ fn ask_for_move(edit session: Session) -> Turn? {
   claim before io.read_stdin_line(_) { has_tried_every_move() }
   claim has_tried_every_move()
 
-  // The player only leaves if the last command was taken for `quit`.
-  claim if succeeds and result is none { last read_command returned :quit }
+  // It never gives up on a player who's still there.
+  claim if succeeds and result is none { is_player_gone() }
 
   // Only a move that's accepted costs a turn. No other line changes anything.
   claim if succeeds and result is some(turn) {
@@ -149,8 +149,11 @@ fn ask_for_move(edit session: Session) -> Turn? {
   show(scene)
   loop {
     Console.print(prompt(scene))
+    if not flush_output() { return none }
+
     {
-      match read_command() {
+      command = read_command() else return none
+      match command {
         :move(order, insists) => return session.play_order(order, insists)
         :look => show(scene)
         :log => Console.print("\n{dive_log.draw(session.history)}\n")
@@ -163,10 +166,16 @@ fn ask_for_move(edit session: Session) -> Turn? {
         Mistake(mistake) => Console.print(mistake.message)
         Refusal(refusal) => Console.print(refusal.message)
         io.Error(error) => fail error
-        ClosedPipe(closed) => fail closed
       }
     }
   }
+}
+
+// The ways to leave a game: the player typed `quit`, has no more lines, or can't see the prompt.
+spec fn is_player_gone() -> Bool {
+  (last read_command returned some(:quit))
+    or (last read_command returned none)
+    or (last Stdout.flush returned :failed(_))
 }
 
 spec fn has_tried_every_move() -> Bool {
@@ -185,37 +194,40 @@ spec fn is_public_answer(text: Str, session: Session) -> Bool {
     or Refusal.all.any(refusal => text == refusal.message)
 }
 
-fn read_command() -> Command {
-  // Any line of text is parsed, and nothing else is taken for a command but the end of input,
-  // Ctrl-C, which cancels the read, and lost output.
+// Writes out all that has been printed. Returns false if some was lost, as on a full disk. The
+// runtime reports that itself once main returns, and exits with 101.
+fn flush_output() -> Bool {
+  match Stdout.flush() {
+    :done => true
+    :failed(:closed) => fail ClosedPipe {}
+    :failed(_) => false
+  }
+}
+
+// Returns none if no more lines will come: the input has ended, or Ctrl-C has canceled the read.
+fn read_command() -> Command? {
+  // Any line of text is parsed, and nothing else is taken for a command.
   claim if last io.read_stdin_line returned some(typed) and typed.utf8() is not none {
     commands.parse.calls.size == 1
   }
 
   claim if succeeds {
-    (last commands.parse returned command and result == command)
-      or (last io.read_stdin_line returned none and result is :quit)
-      or (any io.read_stdin_line failed e { e.reason is :canceled } and result is :quit)
-      or (last Stdout.flush returned :failed(_) and result is :quit)
-  }
-
-  match Stdout.flush() {
-    :done => {}
-    :failed(:closed) => fail ClosedPipe {}
-
-    // Nobody can see the prompt. Once main returns, the runtime reports that and exits with 101.
-    :failed(_) => return :quit
+    match result {
+      some(command) => last commands.parse returned parsed and command == parsed
+      none => (last io.read_stdin_line returned none)
+        or any io.read_stdin_line failed e { e.reason is :canceled }
+    }
   }
 
   line = io.read_stdin_line(max_line_bytes) catch e {
     match e.reason {
       :too_large => fail Mistake.unknown
-      :canceled => return :quit
+      :canceled => return none
       else => fail e
     }
   }
 
-  bytes = line else return :quit
+  bytes = try line
   commands.parse(bytes.utf8() else fail Mistake.unknown)
 }
 
