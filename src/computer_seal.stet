@@ -5,21 +5,6 @@ import ./position { Position, SealMove }
 import ./sea { NapLength }
 import ./values { Values, are_tied }
 
-// A perfect seal either has one best move, or should nap with these odds for each length.
-pub type Strategy = play(SealMove) | nap(List<F64>)
-
-pub fn strategy(values: Values, now: Position) -> Strategy {
-  if now.is_rested() { return :play(:climb) }
-
-  best = values.seal_to_move(now)
-  for (move, chance) in values.plain_moves(now) {
-    if are_tied(chance, best) { return :play(move) }
-  }
-
-  duel = values.nap_duel(now) else panic("a position's value comes from one of its moves")
-  :nap(duel.length_mix)
-}
-
 pub fn choose(level: Level, values: Values, now: Position, edit rng: Rng) -> SealMove {
   claim now.is_safe(result)
 
@@ -27,16 +12,23 @@ pub fn choose(level: Level, values: Values, now: Position, edit rng: Rng) -> Sea
   claim if result is :nap(length) { now.air - length >= sea.spiral(now.seal, length).depth }
 
   match level {
-    :easy => swim_or_climb(now, nap_depth: 2) else :nap(any_restful_nap(now, edit rng))
-    :normal => swim_or_climb(now, nap_depth: 3) else :nap(wary_nap(now, edit rng))
-    :perfect => match strategy(values, now) {
-      :play(move) => move
-      :nap(mix) => :nap(1 + (rng.weighted(mix) else panic("a mix adds up to 1")))
-    }
+    :easy => easy_move(now, edit rng)
+    :normal => normal_move(now, edit rng)
+    :perfect => perfect_move(values, now, edit rng)
   }
 }
 
+// ---- Easy and normal, which follow habits ----
+
 const shortest_restful_nap = 2
+
+fn easy_move(now: Position, edit rng: Rng) -> SealMove {
+  swim_or_climb(now, nap_depth: 2) else :nap(any_restful_nap(now, edit rng))
+}
+
+fn normal_move(now: Position, edit rng: Rng) -> SealMove {
+  swim_or_climb(now, nap_depth: 3) else :nap(wary_nap(now, edit rng))
+}
 
 // What an easy or a normal seal does, or none if it's time to nap.
 fn swim_or_climb(now: Position, nap_depth: sea.Depth) -> SealMove? {
@@ -62,4 +54,28 @@ fn wary_nap(now: Position, edit rng: Rng) -> NapLength {
   }
 
   if rng.below(2) == 0 { 1 } else { any_restful_nap(now, edit rng) }
+}
+
+// ---- Perfect, which follows the values ----
+
+fn perfect_move(values: Values, now: Position, edit rng: Rng) -> SealMove {
+  match perfect_strategy(values, now) {
+    :play(move) => move
+    :nap(mix) => :nap(1 + (rng.weighted(mix) else panic("a mix adds up to 1")))
+  }
+}
+
+// A perfect seal either has one best move, or should nap with these odds for each length.
+pub type PerfectStrategy = play(SealMove) | nap(List<F64>)
+
+pub fn perfect_strategy(values: Values, now: Position) -> PerfectStrategy {
+  if now.is_rested() { return :play(:climb) }
+
+  best = values.seal_to_move(now)
+  for (move, chance) in values.plain_moves(now) {
+    if are_tied(chance, best) { return :play(move) }
+  }
+
+  duel = values.nap_duel(now) else panic("a position's value comes from one of its moves")
+  :nap(duel.length_mix)
 }

@@ -40,7 +40,7 @@ fn play(values: Values, dives: position.DiveCount, hunter: Hunter, seed: Int) ->
   }
 }
 
-test "the seal never drowns, and wins as often as its values say, or more against a weaker shark" {
+test "a perfect seal never drowns, and wins as its values say, or more against a weaker shark" {
   values = Values.new(2)
   for hunter in Hunter.all {
     endings = List.filled_by(2000, seed => play(values, 2, hunter, seed))
@@ -53,16 +53,16 @@ test "the seal never drowns, and wins as often as its values say, or more agains
   }
 }
 
-test "the seal climbs when it is rested or has no hope, and sleeps when the shark is spent" {
+test "a perfect seal climbs when it is rested or has no hope, and sleeps when the shark is spent" {
   values = Values.new(1)
   now = diving("C3", "A3", air: 9, dives: 1)
-  expect strategy(values, Position { ..now, rest: 4 }) == :play(:climb)
-  expect strategy(values, Position { ..now, air: 7 }) == :play(:climb)
-  expect strategy(values, Position { ..now, has_lunge: false }) == :play(:nap(4))
+  expect perfect_strategy(values, Position { ..now, rest: 4 }) == :play(:climb)
+  expect perfect_strategy(values, Position { ..now, air: 7 }) == :play(:climb)
+  expect perfect_strategy(values, Position { ..now, has_lunge: false }) == :play(:nap(4))
 }
 
 // A dive gives 8 rest at most, so a seal that climbs with 3 of its 12 has already lost.
-test "the seal takes the nap that it needs, even if its last dive will be just as desperate" {
+test "a perfect seal takes the nap that it needs, even if its last dive will be just as desperate" {
   now = diving("A2", "A4", air: 5, dives: 3, dive: 2, rest: 3)
   var rng = random.new(1)
   expect choose(:perfect, Values.new(3), now, edit rng) == :nap(2)
@@ -91,9 +91,9 @@ fn has_hope(now: Position, edit known: Map<(Int, Int), Int>) -> Bool {
   now.rest + in_this_dive + (now.dives - now.dive) * in_whole_dive >= now.rest_goal()
 }
 
-// Every move that the seal might make here, however rarely.
-fn possible_moves(values: Values, now: Position) -> List<SealMove> {
-  match strategy(values, now) {
+// Every move that a perfect seal might make here, however rarely.
+fn perfect_moves(values: Values, now: Position) -> List<SealMove> {
+  match perfect_strategy(values, now) {
     :play(move) => [move]
     :nap(mix) => {
       var naps = List<SealMove>()
@@ -106,13 +106,13 @@ fn possible_moves(values: Values, now: Position) -> List<SealMove> {
   }
 }
 
-test "the seal's moves are allowed, and never throw away its last hope, in any position" {
+test "a perfect seal's moves are allowed, and never throw away its last hope, in any position" {
   set_time_limit(120s)
   dives = each(1..=position.most_dives)
   values = Values.new(dives)
   var known = Map<(Int, Int), Int>()
   for now in every_position(dives) {
-    moves = possible_moves(values, now)
+    moves = perfect_moves(values, now)
     expect moves.size > 0 and moves.all(move => now.refuse_seal(move) is none)
 
     if not has_hope(now, edit known) { continue }

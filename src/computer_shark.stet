@@ -19,18 +19,22 @@ pub fn Shark.choose(edit self, level: Level, values: Values, scene: Scene) -> Sh
   if not now.has_lunge { return :swim(now.shark) }
 
   match level {
-    :easy => chase(scene, edit @rng)
-    :normal => head_off(scene, edit @rng)
-    :perfect => @play_perfectly(values, scene)
+    :easy => easy_move(scene, edit @rng)
+    :normal => normal_move(scene, edit @rng)
+    :perfect => @perfect_move(values, scene)
   }
 }
 
-fn chase(scene: Scene, edit rng: Rng) -> SharkMove {
+// ---- Easy and normal, which follow habits ----
+
+// An easy shark chases the seal.
+fn easy_move(scene: Scene, edit rng: Rng) -> SharkMove {
   if scene.can_lunge() and rng.below(6) == 0 { return :lunge }
   :swim(stroke_toward(scene.position.shark, scene.position.seal))
 }
 
-fn head_off(scene: Scene, edit rng: Rng) -> SharkMove {
+// A normal shark heads the seal off.
+fn normal_move(scene: Scene, edit rng: Rng) -> SharkMove {
   now = scene.position
   :asleep(nap) = scene.phase else return :swim(stroke_toward(now.shark, sea.spiral(now.seal, 1)))
 
@@ -39,7 +43,8 @@ fn head_off(scene: Scene, edit rng: Rng) -> SharkMove {
   :swim(stroke_toward(now.shark, scene.target() else now.seal))
 }
 
-// Wait, down, right, left and up. A perfect shark breaks its ties in another order.
+// An easy or a normal shark breaks its ties in this order: wait, down, right, left and up. A
+// perfect one follows `position.shark_strokes`, which has left before right.
 const strokes_by_habit = [(0, 0), (0, 1), (1, 0), (-1, 0), (0, -1)]
 
 fn stroke_toward(shark: Cell, aim: Cell) -> Cell {
@@ -49,9 +54,11 @@ fn stroke_toward(shark: Cell, aim: Cell) -> Cell {
     else panic("the shark can always wait")
 }
 
-fn Shark.play_perfectly(edit self, values: Values, scene: Scene) -> SharkMove {
+// ---- Perfect, which follows the values ----
+
+fn Shark.perfect_move(edit self, values: Values, scene: Scene) -> SharkMove {
   now = scene.position
-  :asleep(nap) = scene.phase else return :swim(stalk(values, now))
+  :asleep(nap) = scene.phase else return :swim(perfect_stroke(values, now))
 
   if nap.slept == 1 { @plan = pick_plan(values, nap, edit @rng) }
 
@@ -65,8 +72,8 @@ fn pick_plan(values: Values, nap: Nap, edit rng: Rng) -> Plan {
 }
 
 // The best cell to swim to while the seal is awake. Of equally good ones, it's the nearest to the
-// seal.
-pub fn stalk(values: Values, now: Position) -> Cell {
+// seal, and then the first in `position.shark_strokes`.
+pub fn perfect_stroke(values: Values, now: Position) -> Cell {
   best = values.shark_to_move(now)
   position.shark_strokes
       .filter_map(((right, down)) => now.shark.shifted(right, down))

@@ -40,7 +40,7 @@ test "the shark moves the same way whatever length the seal chose, even one that
   }
 }
 
-test "the shark sometimes lunges at a feint, and sometimes holds back" {
+test "a perfect shark sometimes lunges at a feint, and sometimes holds back" {
   values = Values.new(1)
   events = List.filled_by(70, seed => hunt_nap(values, seed, 2, 1).1)
   expect events.has(:dodged) and events.has(:woke)
@@ -79,13 +79,13 @@ fn expect_plan_is_allowed(values: Values, start: Position, plan: Plan) {
   }
 }
 
-test "the shark's moves are allowed in any position, whichever plan it draws" {
+test "a perfect shark's moves are allowed in any position, whichever plan it draws" {
   set_time_limit(120s)
   dives = each(1..=position.most_dives)
   values = Values.new(dives)
   for now in every_position(dives) {
     if not now.has_lunge or now.seal.depth == 0 { continue }
-    expect now.refuse_shark(:swim(stalk(values, now)), none) is none
+    expect now.refuse_shark(:swim(perfect_stroke(values, now)), none) is none
 
     if now.seal.depth < position.shallowest_nap { continue }
     if values.nap_duel(now) is some(duel) {

@@ -9,7 +9,7 @@ pub fn advise(values: Values, scene: Scene) -> Text {
   now = scene.position
   match scene.phase {
     :seal_turn => {
-      advice = match computer_seal.strategy(values, now) {
+      advice = match computer_seal.perfect_strategy(values, now) {
         :play(:swim(to)) => "swim to {to}"
         :play(:nap(length)) => "nap {length}"
         :play(:climb) => "climb"
@@ -20,7 +20,8 @@ pub fn advise(values: Values, scene: Scene) -> Text {
     }
     :shark_turn => {
       chance = percent(1.0 - values.shark_to_move(now))
-      "The shark's chance is {chance}. A perfect player would swim to {computer_shark.stalk(values, now)}."
+      to = computer_shark.perfect_stroke(values, now)
+      "The shark's chance is {chance}. A perfect player would swim to {to}."
     }
     :asleep(nap) => {
       odds = odds_of_sleeping_on(values, nap) else return "A perfect seal would have woken by now."

@@ -25,7 +25,9 @@ pub data Position {
 pub type SealMove = swim(Cell) | nap(NapLength) | climb
 pub type SharkMove = swim(Cell) | lunge
 
-// The shark's strokes, as columns to the right and rows down.
+// The shark's strokes, as columns to the right and rows down: wait, down, left, right and up.
+// A perfect shark breaks its ties in this order, so changing it would change games and hints. Easy
+// and normal have an order of their own, `strokes_by_habit`, with right before left.
 pub const shark_strokes = [(0, 0), (0, 1), (-1, 0), (1, 0), (0, -1)]
 
 pub table Refusal   | message: Str {
