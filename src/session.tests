@@ -40,45 +40,72 @@ fn play_at_random(edit session: Session, is_seal: Bool, edit rng: Rng) -> game.E
   }
 }
 
+data Outcomes {
+  endings: Set<game.Ending> = Set(),
+  full_games: Size = 0,  // those that reached their last dive
+}
+
+// Plays so many games at random, and expects that each can be told and charted. The session is
+// reset between games, since a new one would work out its values again, which is slow.
+fn play_random_games(edit session: Session, count: Size, is_seal: Bool, edit rng: Rng) -> Outcomes {
+  dives = session.scene().position.dives
+  var outcomes = Outcomes {}
+  for _ in 0..count {
+    session.game = Game.new(dives)
+    session.history.clear()
+    outcomes.endings.add(play_at_random(edit session, is_seal, edit rng))
+
+    reached = session.scene().position.dive
+    if reached == dives { outcomes.full_games += 1 }
+
+    log = dive_log.draw(session.history)
+    expect log.starts_with("Log of dive 1") and log.count("Log of dive") == reached
+    expect session.history.filter_map(story.tell).size > 2
+  }
+
+  outcomes
+}
+
 test "the computer has an answer to any play, and every ending can be told and charted" {
   set_time_limit(120s)
   is_seal = each(true, false)
-  var session = Session.new(2, 1, :perfect), rng = random.new(2), endings = Set<game.Ending>()
+  var session = Session.new(2, 1, :perfect), rng = random.new(2)
 
   // A seal that plays at random only wins about one game in 700.
-  for _ in 0..if is_seal { 5000 } else { 400 } {
-    session.game = Game.new(2)
-    session.history.clear()
-    endings.add(play_at_random(edit session, is_seal, edit rng))
-    expect session.history.filter_map(story.tell).size > 2
-    expect dive_log.draw(session.history).starts_with("Log of dive 1")
-  }
-
+  count = if is_seal { 5000 } else { 400 }
+  endings = play_random_games(edit session, count, is_seal, edit rng).endings
   expect endings.has(:rested) and endings.has(:caught)
 
-  // The computer seal never drowns, and risks a hopeless nap sooner than run out of dives.
+  // A perfect seal never drowns, and risks a hopeless nap sooner than run out of dives.
   expect endings.has(:drowned) == is_seal and endings.has(:sleepless) == is_seal
 }
 
 test "the computer has an answer in the late dives of longer games too" {
   set_time_limit(120s)
-  dives = each(3..=5)
-  var session = Session.new(dives, 1, :perfect), rng = random.new(2)
+  var session = Session.new(each(3..=5), 1, :perfect), rng = random.new(2)
   for is_seal in [true, false] {
-    var full_games = 0
-    for _ in 0..200 {
-      session.game = Game.new(dives)
-      session.history.clear()
-      ending = play_at_random(edit session, is_seal, edit rng)
-      expect is_seal or ending is :rested | :caught
-
-      reached = session.scene().position.dive
-      expect dive_log.draw(session.history).count("Log of dive") == reached
-      if reached == dives { full_games += 1 }
-    }
-
-    expect full_games > 0
+    outcomes = play_random_games(edit session, 200, is_seal, edit rng)
+    expect outcomes.full_games > 0
+    expect is_seal or outcomes.endings.all(ending => ending is :rested | :caught)
   }
+}
+
+test "easy and normal have an answer to any play, and their seals never drown" {
+  set_time_limit(120s)
+  level = each(Level.easy, Level.normal)
+  var rng = random.new(2), endings = Set<game.Ending>()
+  for dives in 1..=5 {
+    var session = Session.new(dives, 1, level)
+    for is_seal in [true, false] {
+      outcomes = play_random_games(edit session, 200, is_seal, edit rng)
+      if not is_seal { endings.add_all(outcomes.endings) }
+    }
+  }
+
+  expect endings.has(:rested) and endings.has(:caught) and not endings.has(:drowned)
+
+  // Even its shortest naps give an easy seal 4 rest in a dive, but a normal one's feints waste air.
+  expect endings.has(:sleepless) == (level is :normal)
 }
 
 fn Session.enter(edit self, line: Str) -> Turn {
@@ -185,28 +212,4 @@ test "each stream of luck moves on from one draw to the next" {
   }
 
   expect games.size > 1
-}
-
-test "easy and normal have an answer to any play, and their seals never drown" {
-  set_time_limit(120s)
-  level = each(Level.easy, Level.normal)
-  var rng = random.new(2), endings = Set<game.Ending>()
-  for dives in 1..=5 {
-    var session = Session.new(dives, 1, level)
-    for is_seal in [true, false] {
-      for _ in 0..200 {
-        session.game = Game.new(dives)
-        session.history.clear()
-        ending = play_at_random(edit session, is_seal, edit rng)
-        if not is_seal { endings.add(ending) }
-        expect session.history.filter_map(story.tell).size > 2
-        expect dive_log.draw(session.history).count("Log of dive") == session.scene().position.dive
-      }
-    }
-  }
-
-  expect endings.has(:rested) and endings.has(:caught) and not endings.has(:drowned)
-
-  // Even its shortest naps give an easy seal 4 rest in a dive, but a normal one's feints waste air.
-  expect endings.has(:sleepless) == (level is :normal)
 }
