@@ -1,4 +1,6 @@
 // The referee. It keeps the turns in order, and keeps the one secret: how long the seal's nap is.
+part proof_only/game_secrets
+
 import ./position { DiveCount, Position, SealMove, SharkMove }
 import ./sea { Cell, Column, NapLength }
 
@@ -297,39 +299,4 @@ fn awake(now: Position, next: Phase) -> Scene {
 fn surfaced(now: Position) -> Scene {
   if now.is_rested() { return Scene { position: now, phase: :over(:rested) } }
   Scene { position: now, phase: if now.dive < now.dives { :breathing } else { :over(:sleepless) } }
-}
-
-// The next two functions exist only to be proved. Together they say that two naps of different
-// lengths look exactly alike, turn after turn, until the shorter one ends or the seal is caught.
-
-pub fn naps_begin_alike(game: Game, one: NapLength, other: NapLength) -> Bool {
-  require game.scene.phase is :seal_turn
-  require game.scene.position.refuse_seal(:nap(one)) is none
-  require game.scene.position.refuse_seal(:nap(other)) is none
-
-  claim succeeds and result
-
-  var first = copy game, second = copy game
-  first.move_seal(:nap(one)) == second.move_seal(:nap(other)) and first.scene == second.scene
-}
-
-pub fn naps_go_on_alike(one: Game, other: Game, move: SharkMove) -> Bool {
-  require one.scene == other.scene
-  require one.scene.phase is :asleep(nap) and nap.slept < min(one.nap_length, other.nap_length)
-  require one.scene.position.refuse_shark(move, one.scene.target()) is none
-
-  claim succeeds and result
-
-  var first = copy one, second = copy other
-  told = first.move_shark(move)
-  other_told = second.move_shark(move)
-
-  // A catch tells the length, and the turns differ in nothing else.
-  expected = if told.event is :caught(_) {
-    Turn { ..told, event: :caught(other.nap_length) }
-  } else {
-    told
-  }
-
-  other_told == expected and first.scene == second.scene
 }

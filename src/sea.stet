@@ -1,4 +1,5 @@
 // The water: a ring of columns, the zones of light in it, and the spiral that a sleeper follows.
+part proof_only/sea_shape
 
 pub const column_count = 7
 pub const floor_depth = 7
@@ -92,17 +93,4 @@ pub fn spiral(start: Cell, turns: NapLength) -> Cell {
 // is.
 pub fn next_in_spiral(start: Cell, slept: NapLength) -> Cell? {
   spiral(start, try NapLength.of(slept + 1))
-}
-
-// `spiral` jumps to any turn, and this says what each single turn does.
-pub proof fn spiral_goes_a_step_at_a_time(start: Cell, turn: NapLength) {
-  spec from = if turn == 1 { start } else { spiral(start, turn - 1) }
-  spec to = spiral(start, turn)
-  claim to.column == if from.column == 6 { 0 } else { from.column + 1 }
-  claim to.depth == if turn is 2 | 4 and from.depth < 7 { from.depth + 1 } else { from.depth }
-}
-
-pub proof fn deeper_is_never_easier_to_reach(shallow: Depth, deep: Depth) {
-  require shallow <= deep
-  claim zone_at(deep).reach <= zone_at(shallow).reach
 }

@@ -1,5 +1,5 @@
 // One game in progress, with the computer's players and the record of its turns.
-part session_levels, session_secrets
+part proof_only/session_levels, proof_only/session_replies, proof_only/session_secrets
 
 import random { Rng }
 import ./commands { Order }

@@ -1,5 +1,8 @@
 // These functions exist only to be proved. Each plays the same turn in two sessions that differ
 // only in what one side mustn't know, and says that this side can't tell them apart.
+//
+// They cover what a session adds to the referee: the players, their luck, refusals and the history.
+// That the referee shows two naps alike in the first place is in game_secrets.stet.
 part of session
 
 // The sessions may differ in the length of the seal's nap and in the seal's luck, and in nothing
@@ -92,17 +95,4 @@ pub fn refusals_keep_the_secret(
   first = one.reply_to(order, insists)
   second = other.reply_to(order, insists)
   proof_only(first == second and is_secret_kept(one, other))
-}
-
-type Reply = accepted | mistaken(commands.Mistake) | refused(position.Refusal)
-
-fn Session.reply_to(edit self, order: Order, insists: Bool) -> Reply {
-  _ = @play_order(order, insists) catch e {
-    return match e {
-      commands.Mistake(mistake) => :mistaken(mistake)
-      position.Refusal(refusal) => :refused(refusal)
-    }
-  }
-
-  :accepted
 }
