@@ -1,61 +1,168 @@
 # A Nap on the Way Down
 
-A pursuit game for the terminal. An elephant seal must sleep to win, and each nap commits it to a
-spiral that a shark can see coming. Only the seal knows when it will wake.
+This is a game of pursuit and bluff that you play against the computer, in a terminal. Elephant seals
+nap during deep dives, drifting downward in spirals. Here the seal must sleep to win, and each nap
+commits it to a spiral that a shark can see coming. Only the seal knows when it will wake. You can play
+either side, or watch.
 
     stet build
-    tmp/main --level easy               # start here: play the seal against an easy shark
-    tmp/main                            # play the seal against a perfect shark
-    tmp/main shark                      # play the shark
-    tmp/main watch                      # watch the computer play both
-    tmp/main seal --dives 1 --seed 7    # a short game, with the same luck each time
+    tmp/main --level easy    # start here: play the seal against an easy shark
+    tmp/main                 # play the seal against a perfect shark
+    tmp/main shark           # play the shark
+    tmp/main watch           # watch the computer play both
 
-Each game draws a fresh seed of up to 19 digits. Either side may give any `--seed` instead, so that any
-game can be replayed. Watching or replaying a seed can give its naps away, so a fair game leaves it out.
+## A short game
 
-## How to play
+This command starts a game of one dive, with the same luck each time.
 
-The seal has 3 dives in which to get 12 rest, and wins when it surfaces with that much. The shark
-wins if the seal is caught, drowns or runs out of dives. `--dives` gives from 1 to 5 dives, and the
-seal needs 4 rest for each.
+    tmp/main seal --level easy --dives 1 --seed 7
 
-    Dive 1 of 3   Air [##############--] 14   Rest [------------] 0 of 12
+You can win it by typing `down`, `down`, `down`, `nap 4` and `climb`, each on a line of its own. Those
+lines are marked with `>` below, but don't type the `>`. The game prints its title and its help, and
+then the dive begins.
+
+    The seal takes a last breath at D0. The shark is cruising at E3.
+
+    Dive 1 of 1   Air [################] 16   Rest [----] 0 of 4
+          A   B   C   D   E   F   G
+      0   ~   ~   ~   S   ~   ~   ~   surface
+      1   .   .   .   .   .   .   .   + sunlit: a lunge reaches 3
+      2   .   .   .   .   .   .   .   |
+      3   .   .   .   .   X   .   .   |
+      4   .   .   .   .   .   .   .   + twilight: a lunge reaches 2
+      5   .   .   .   .   .   .   .   |
+      6   .   .   .   .   .   .   .   + midnight: a lunge reaches 1
+      7   .   .   .   .   .   .   .   |
+    Seal, your move: down, down left or down right?
+
+`S` is the seal and `X` is the shark. The letters name the columns, and the numbers on the left are
+depths. The seal needs 4 rest, and it can't sleep near the surface, so swim down three times.
+
+    > down
+    The seal swims to D1.
+    The shark swims to D3.
+
+    Dive 1 of 1   Air [###############-] 15   Rest [----] 0 of 4
+          A   B   C   D   E   F   G
+      0   ~   ~   ~   ~   ~   ~   ~   surface
+      1   .   .   .   S   .   .   .   + sunlit: a lunge reaches 3
+      2   .   .   .   .   .   .   .   |
+      3   .   .   .   X   .   .   .   |
+      4   .   .   .   .   .   .   .   + twilight: a lunge reaches 2
+      5   .   .   .   .   .   .   .   |
+      6   .   .   .   .   .   .   .   + midnight: a lunge reaches 1
+      7   .   .   .   .   .   .   .   |
+    Seal, your move: swim, wait or climb?
+    > down
+    The seal swims to D2.
+    The shark swims to D2.
+
+    Dive 1 of 1   Air [##############--] 14   Rest [----] 0 of 4
           A   B   C   D   E   F   G
       0   ~   ~   ~   ~   ~   ~   ~   surface
       1   .   .   .   .   .   .   .   + sunlit: a lunge reaches 3
-      2   .   .   .   .   S   1   .   |
-      3   3   .   .   .   .   .   2   |
-      4   .   X4  5   .   .   .   .   + twilight: a lunge reaches 2
+      2   .   .   .   SX  1   .   .   |
+      3   .   .   .   .   .   2   3   |
+      4   4   5   .   .   .   .   .   + twilight: a lunge reaches 2
       5   .   .   .   .   .   .   .   |
       6   .   .   .   .   .   .   .   + midnight: a lunge reaches 1
       7   .   .   .   .   .   .   .   |
     Nap for      1      2      3      4      5
     Rest        +0     +1     +2     +4     +6
     Outlook   safe  risky  risky  risky  risky
+    Seal, your move: swim, nap, wait or climb?
+    > down
+    The seal swims to D3.
+    The shark swims to D3.
 
-S is the seal, X is the shark, and the digits are the spiral that the seal would drift along. The
-columns form a ring, so G is next to A. The players take turns.
+    Dive 1 of 1   Air [#############---] 13   Rest [----] 0 of 4
+          A   B   C   D   E   F   G
+      0   ~   ~   ~   ~   ~   ~   ~   surface
+      1   .   .   .   .   .   .   .   + sunlit: a lunge reaches 3
+      2   .   .   .   .   .   .   .   |
+      3   .   .   .   SX  1   .   .   |
+      4   .   .   .   .   .   2   3   + twilight: a lunge reaches 2
+      5   4   5   .   .   .   .   .   |
+      6   .   .   .   .   .   .   .   + midnight: a lunge reaches 1
+      7   .   .   .   .   .   .   .   |
+    Nap for      1      2      3      4      5
+    Rest        +0     +1     +2     +4     +6
+    Outlook   safe   safe   safe   safe  risky
+    Seal, your move: swim, nap, wait or climb?
+
+The digits in the water are the spiral that the seal would drift along, turn by turn. The table gives
+the rest for each length of nap, and its outlook. A `risky` nap is one in which the shark could strike,
+and one marked `drown` would leave too little air to surface. Here a nap of 4 turns is safe, and gives
+enough rest, so take it and then climb.
+
+    > nap 4
+    The seal falls asleep, and drifts to E3.
+    The shark swims to E3. The seal sleeps on, and drifts to F4.
+    The shark swims to E4. The seal sleeps on, and drifts to G4.
+    The shark swims to F4. The seal sleeps on, and drifts to A5.
+    The shark swims to F5. The seal wakes after 4 turns, with +4 rest.
+
+    Dive 1 of 1   Air [#########-------] 9   Rest [####] 4 of 4
+          A   B   C   D   E   F   G
+      0   ~   ~   ~   ~   ~   ~   ~   surface
+      1   .   .   .   .   .   .   .   + sunlit: a lunge reaches 3
+      2   .   .   .   .   .   .   .   |
+      3   .   .   .   .   .   .   .   |
+      4   .   .   .   .   .   .   .   + twilight: a lunge reaches 2
+      5   S   1   .   .   .   X   .   |
+      6   .   .   2   3   .   .   .   + midnight: a lunge reaches 1
+      7   .   .   .   .   .   .   .   |
+    Nap for      1      2      3      4      5
+    Rest        +0     +1     +2     +4     +6
+    Outlook   safe   safe   safe  drown  drown
+    Seal, you have all the rest you need. Climb to win!
+    > climb
+    The seal climbs from A5, and surfaces with 4 air to spare.
+
+    Log of dive 1: down to 5, +4 rest, 0 close calls
+        depth 0 | o  ~  ~  ~  ~  ~  ~  ~  ~  ~  ~  ~  ^
+              1 |    o                             ^
+              2 |       o                       ^
+              3 |          o  z              ^
+              4 |                z  z     ^
+              5 |                      z
+           rest |                      4
+    close calls |
+    Nap 1 from D3: 4 turns, +4 rest.
+
+    o swimming  z asleep  ^ climbing  X caught  * slept in reach  ! dodged a lunge
+
+    The seal wins! It hauls out on the beach, with 4 rest.
+    To replay this game: seal --dives 1 --seed 7 --level easy
+
+## How to play
+
+In a full game, the seal has 3 dives in which to get 12 rest, and wins when it surfaces with that much.
+The shark wins if the seal is caught, drowns or runs out of dives. `--dives` gives from 1 to 5 dives,
+and the seal needs 4 rest for each.
+
+The players take turns. The columns form a ring, so G is next to A.
 
 - **Swim** one cell with `up`, `down`, `left`, `right` or a cell's name, or `wait`. Only the seal
   can go diagonally, as in `down left`.
 - **`nap 3`** puts the seal to sleep for 3 turns, at depth 2 or deeper. Until it wakes, only the
-  shark has moves. A nap of one turn is a feint.
-- **`lunge`** strikes the next cell of the spiral, once in each dive. A seal that sleeps on is caught.
-  If it wakes instead, the shark is spent for the rest of the dive. Deep water shortens its reach.
+  shark has moves. Naps of 1 to 5 turns give 0, 1, 2, 4 and 6 rest, so a nap of one turn is a feint.
+- **`lunge`** has the shark strike the next cell of the spiral, once in each dive. A seal that sleeps on
+  is caught. If it wakes instead, the shark is spent for the rest of the dive. Deep water shortens the
+  shark's reach, as the side of the board shows.
 - **`climb`** ends the dive, and takes 1 air for each row. Every other turn takes 1 of the dive's 16.
-- **`log`** charts each dive's depth, rest and close calls, and is also printed at the end. `hint`
-  gives perfect advice, at any level. There are also `look`, `help` and `quit`.
-
-Ctrl-D and Ctrl-C leave a game as `quit` does, with its log and a line of options to replay it.
+- **`log`** charts each dive's depth, rest and close calls. The log is also printed at the end.
+- **`hint`** gives perfect advice, at any level. `look` shows the board again, and `help` the rules.
+- **`quit`** leaves the game, and prints its log and the options that replay it. So do Ctrl-D and Ctrl-C.
 
 Directly under each chart, the log lists the dive's naps that have ended, numbered from 1. A line says
 where the seal lay down, the length that it chose and the rest that it got, even if it then drowned. A
-nap from which it woke just in time adds `dodged a lunge`. One that ended in a catch gives the turn of
-the catch in place of the rest, which is the digit of the cell that the shark struck.
+nap from which it woke just in time adds `dodged a lunge`. One that ended in a catch has words such as
+`caught on turn 3` in place of the rest, where 3 is the digit of the cell that the shark struck.
 
-    Nap 1 from D2: 1 turn, +0 rest.
-    Nap 2 from E2: 3 turns, +2 rest.
-    Nap 3 from A3: 4 turns, caught on turn 3.
+The computer's luck comes from a seed, and each game draws a fresh one of up to 19 digits. Either side
+may give any `--seed` instead, so that any game can be replayed. Watching or replaying a seed can give
+its naps away, so a fair game leaves `--seed` out.
 
 ## Levels
 
@@ -83,31 +190,33 @@ bluff. When it plays itself, the seal wins about 46% of games.
 
 ## What's proved
 
-All of this holds at every level. It's about what happens in the game. That the board, the story and
-the log report it correctly is only tested.
+`stet prove` shows that everything in this section holds in every game, at every level. The proofs are
+about what happens in the game, and not about the words and pictures that report it. They don't say
+that the program never stops with an error, or that the computer's search ends.
 
 **Naps**
 - A sleeping seal takes one step along its spiral on each turn, whatever the shark does, and wakes
   after exactly the turns it chose, unless it's caught first.
-- A person's nap is as long as they typed. That covers `nap 1` to `nap 5` and `n 1` to `n 5`, with or
-  without `!`. Reading other spellings is only tested.
+- A nap that a person types as `nap 1` to `nap 5` or `n 1` to `n 5`, with or without `!`, has that length.
 - The computer seal never starts a nap that leaves too little air to surface, and never drowns. A
   person's seal only drowns if they insist, with a `!` on the line.
 
 **The secret**
 - The computer shark's moves and plans don't depend on the length of the nap or on the seal's luck,
   even on the turn when the seal wakes.
-- Naps of different lengths look exactly alike until the shorter one ends or the seal is caught, and
+- Naps of different lengths play out exactly alike until the shorter one ends or the seal is caught, and
   the same moves are refused, for the same reasons.
 - A catch ends the game, and records the length of nap that the seal chose.
 - Each board, prompt, hint and log that a person is shown during play is made from what both sides
-  can see. No turn is told before it has been played. That the whole screen is the same for any length
-  of nap is only tested, as are the opening and closing lines.
+  can see. No turn is told before it has been played.
+
+**Luck**
 - The seal, the shark and the sea, which picks the shark's starting column, each have their own stream
   of random numbers. A stream only moves on its owner's turn, and the seal's choices don't depend on
-  the other two. That the streams share no numbers is only tested.
+  the other two.
 - Without `--seed`, the seed is one of at least 2^62, which is too many to search during a game.
   The luck isn't cryptographic, though, and a short seed of your own is easy to find.
+- No move is made after the replay line, which tells the seed.
 
 **Moves and endings**
 - The spiral's shape, the shark's reach, which strokes are allowed, the air that each move takes, the
@@ -116,45 +225,54 @@ the log report it correctly is only tested.
 - Rest only comes from finished naps, and the seal wins exactly when it surfaces with enough of it.
 - The seal has as many dives as `--dives` asked for. It only runs out after the last, and only
   drowns with too little air to climb.
-- Play goes on until the game ends, a line is read as `quit`, the input ends or is interrupted, output
-  is lost or the program stops with an error. That a mistyped line or a refused move never causes such
-  an error is only tested.
-- No move is made after the replay line, which tells the seed.
-- The game never waits for a line unless all that it has printed has been written out. That it
-  reports lost output, and exits with 101, is only tested.
+
+**Typing and leaving**
 - A person only moves their own side. The computer never moves for them, unless their shark is spent.
 - Once a line has been read as a move, that move is made if the rules allow it, unless it would drown
   a seal that didn't insist. Any other line leaves the game as it was.
+- Play goes on until the game ends, a line is read as `quit`, the input ends or is interrupted, output
+  is lost or the program stops with an error.
+- The game never waits for a line unless all that it has printed has been written out.
 
 **Levels**
-- The game starts at the level that was asked for, and no turn changes it. That the computer then
-  plays at that level is only tested.
+- The game's level starts as the one that was asked for, and no turn changes it.
 - In the same game, a person's move has the same result at every level, or the same refusal.
 - Each board, outlook and hint is made without regard to the level.
 - A seed gives the shark the same starting columns at every level.
 
-The proofs don't say that the program never panics, or that the computer's search ends.
-
 ## What's only tested
 
-- How well perfect plays. Its mixes are checked against every path that the shark could take,
+Nothing in this section is proved. `stet test --scripts` tries it on chosen cases and random games.
+
+**What's printed**
+- The board, the outlook of each nap, the story, hints, the log and the suggestion of an easier level
+  are right.
+- The shark's whole screen, with its opening and closing lines, is the same for any length of nap that's
+  still going on.
+- A hint is a whole sentence, with chances from 0% to 100%, in every position and safe nap.
+- The log lists each nap once it has ended, and a dive's list adds up to the rest in its heading. The
+  lists of random games are compared with the moves that were made.
+- Every line fits in 80 columns. That's tried on random games, both helps, every hint, refusal and
+  closing sentence, and the longest replay line.
+
+**Luck**
+- The three streams share no numbers, and each moves on after a draw.
+- The shark starts in each column equally often.
+- The seed is only told on the last line.
+
+**Typing and leaving**
+- Other commands, and other spellings of a nap, are read as they should be.
+- A mistyped line or a refused move never stops the program with an error.
+- `quit`, Ctrl-D and Ctrl-C give the same log and replay line, and Ctrl-C plays no unfinished line.
+  Random games are left in all three ways, and so is one at a real terminal.
+- Lost output is reported, a closed pipe ends the game quietly, and the exit codes are as NOTES.md says.
+
+**The computer's play**
+- The computer plays at the game's level.
+- Perfect plays as well as it can. Its mixes are checked against every path that the shark could take,
   and its values against positions worked out by hand and thousands of played games.
-- That the perfect seal never throws away its last hope of winning, in every position.
-- That easy and normal follow their habits. Their moves are compared with slow models, and their odds
-  are counted.
-- That `hint` is a whole sentence, with chances from 0% to 100%, in every position and safe nap.
-- That the computer finds a move, and an allowed one, in every position and in random games.
-- That the shark starts in each column equally often.
-- That the seed is only told on the last line, and that each stream of luck moves on after a draw.
-- That the log lists each nap once it has ended, and that a dive's list adds up to the rest in its
-  heading. The lists of random games are compared with the moves that were made.
-- That `quit`, Ctrl-D and Ctrl-C give the same log and replay line, and that Ctrl-C plays no unfinished
-  line. Random games are left in all three ways, and so is one at a real terminal.
-- That every line fits in 80 columns: in random games, both helps, every hint, refusal and closing
-  sentence, and the longest replay line.
-- Reading commands other than naps, the exit codes, and whether what's printed is right: the board,
-  the outlook of each nap, the story, hints, the log and the suggestion of an easier level.
-
-## What's checked at run time
-
-That the computer's moves are allowed ones is checked on every turn.
+- The perfect seal never throws away its last hope of winning, in any position.
+- Easy and normal follow their habits. Their moves are compared with slow models, and their odds are
+  counted.
+- The computer finds a move, and an allowed one, in every position and in random games. The program
+  also checks on every turn that the computer's move is allowed, and stops if it isn't.

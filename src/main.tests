@@ -9,6 +9,8 @@ import ./helpers { any_line, listed_naps, wide_lines }
 // All that this game prints. It only needs editing when a change is meant to alter that.
 const watched_game: Str = embed "golden/watch-5-dives-seed-1997.txt"
 
+const readme: Str = embed "../README.md"
+
 fn with_tool(scene: fn()) { scenarios.run(main, autostart: false, scene) }
 
 // Runs a game with these options, types the lines, and returns all that was printed.
@@ -225,6 +227,20 @@ test "capitals, spaces, short forms and CR LF play the same game as plain lines"
 }
 
 // ---- Winning and losing ----
+
+test "the short game in README.md runs as shown" with scenarios {
+  (_, some(from_heading)) = readme.cut_text("## A short game") else panic("no short game")
+  section = from_heading.cut_text("\n## ").0
+  quoted = section.lines().filter_map(line => line.strip_prefix("    "))
+  options = quoted[0].strip_prefix("tmp/main ") else panic("no command")
+  typed = quoted.filter_map(line => line.strip_prefix("> "))
+  printed = quoted[1..].filter(line => not line.starts_with("> "))
+  with_tool(() => {
+    shown = play(options, typed)
+    (_, some(after_help)) = shown.cut_text("leave the game\n") else panic("no help")
+    expect after_help.lines().filter(line => not line.is_empty()) == printed
+  })
+}
 
 test "a seal that climbs without sleeping loses" with scenarios {
   with_tool(() => {
