@@ -15,7 +15,7 @@
 6. A line that the game refuses costs no turn and changes nothing.
 7. The level changes only the computer's choices. In the same position, the allowed moves, their
    results, the board, the outlook and the hint are the same at every level.
-8. The log lists each nap once it has ended, with that nap's own rest, so a dive's list adds up to the
+8. The log lists each nap once it has ended, and never before. The rest in a dive's list adds up to the
    gain in its heading.
 9. A seed and a set of moves play the same game, however often `log` is typed. The seed would give away
    the computer's choices, so it's only told on the last line, and no move can be made after that.
